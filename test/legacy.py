@@ -1,0 +1,64 @@
+#!/usr/bin/env python3
+"""Tests the older Python packer and unpacker by themselves."""
+
+import json
+import pathlib
+import sys
+import unittest
+
+ROOT = pathlib.Path(__file__).resolve().parent.parent
+sys.dont_write_bytecode = True
+sys.path.insert(0, str(ROOT / "legacy"))
+
+import wellpack
+
+EDITION = json.loads((ROOT / "editions/1.json").read_text())
+WORKING = {"well": 37, "visited": "2020-01-02", "status": "working", "households": [], "remarks": ""}
+BROKEN = {
+    "well": 1,
+    "visited": "2020-02-06",
+    "status": "broken",
+    "fault": "dry",
+    "days_down": 3,
+    "mechanic_called": None,
+    "households": [{"people": 4, "pays": "yes", "fee": 11}, {"people": 30, "pays": None}],
+    "remarks": "No rain",
+}
+
+
+class Packing(unittest.TestCase):
+    def assert_packs(self, answers, packed):
+        self.assertEqual(wellpack.pack(EDITION, answers), packed)
+        self.assertEqual(wellpack.unpack(EDITION, packed), answers)
+
+    def test_skipped_questions_take_no_characters(self):
+        self.assert_packs(WORKING, "010" "001" "0" "0" "00")
+
+    def test_branches_groups_and_refusals(self):
+        self.assert_packs(BROKEN, "000" "010" "2" "2" "03" "*" "2" "3100A" "T*" "07No rain")
+
+    def test_a_refusal_skips_what_depends_on_it(self):
+        self.assert_packs({**WORKING, "status": None, "households": None}, "010001**00")
+
+    def test_answers_that_do_not_fit_are_not_packed(self):
+        for change in [
+            {"well": 0},
+            {"well": True},
+            {"visited": "2019-12-31"},
+            {"visited": "soon"},
+            {"status": "fine"},
+            {"status": "broken"},
+            {"fault": "dry"},
+            {"households": [{"people": 1, "pays": "no"}] * 13},
+            {"remarks": "a*b"},
+        ]:
+            with self.subTest(change), self.assertRaises(wellpack.SurveyError):
+                wellpack.pack(EDITION, WORKING | change)
+
+    def test_characters_that_do_not_fit_are_not_unpacked(self):
+        for packed in ["", "010001000", "01000100000", "0100013000", "01a0010000", "0100010001*"]:
+            with self.subTest(packed), self.assertRaises(wellpack.SurveyError):
+                wellpack.unpack(EDITION, packed)
+
+
+unittest.main()
