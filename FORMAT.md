@@ -26,3 +26,12 @@ The answers are written one after another, with no names and nothing between the
 - A skipped question takes no characters.
 - A refusal is one `*`.
 - An answer is its code in base 36 (`0`-`9`, `A`-`Z`), padded with zeros to the width of the question's largest code.
+
+## Messages
+The packed characters are cut into parts of 138, even in the middle of an answer, and the last part has what's left. There are at most 99 parts. Each is sent as one message, of at most 160 characters:
+
+    WP<edition> <survey> <part>/<parts> <characters> <check>
+
+- `survey` is the CRC-32 of all the survey's packed characters, as its last 6 digits in base 36. It tells one survey's parts from another's.
+- `check` is the CRC-32 of the message up to the space before it, as its last 3 digits in base 36. It shows a message that was cut or changed on the way.
+- The other numbers are decimal, with no leading zeros.

@@ -2,15 +2,25 @@
 
 An edition is its JSON, as loaded. A survey's answers are a dict by question name, in which a
 skipped question is absent, a refusal is None, and a group is a list of such dicts.
+
+    wellpack.py pack EDITION.json < answers.json > messages.txt
+    wellpack.py unpack EDITION.json < messages.txt > answers.json
 """
 
 import datetime
+import json
+import re
 import string
+import sys
+import zlib
 
 DIGITS = string.digits + string.ascii_uppercase
 TEXT_CHARACTERS = set(string.ascii_letters + string.digits + " .,-'/()?!:+")
 REFUSAL = "*"
 FIRST_DAY = datetime.date(2020, 1, 1)
+PART_SIZE = 138
+MAX_PARTS = 99
+MESSAGE = re.compile(r"WP\d+ \w{6} (\d+)/\d+ (.+) \w{3}")
 
 
 class SurveyError(ValueError):
@@ -150,3 +160,45 @@ def unpack(edition, packed):
     if unpacker.rest:
         raise SurveyError("characters are left after the last question")
     return answers
+
+
+def checksum(text, width):
+    return base36(zlib.crc32(text.encode()), width)
+
+
+def split(edition, packed):
+    parts = [packed[at : at + PART_SIZE] for at in range(0, len(packed), PART_SIZE)]
+    if len(parts) > MAX_PARTS:
+        raise SurveyError(f"the survey needs more than {MAX_PARTS} messages")
+    header = f"WP{edition['edition']} {checksum(packed, 6)}"
+    bodies = [f"{header} {number}/{len(parts)} {part}" for number, part in enumerate(parts, 1)]
+    return [f"{body} {checksum(body, 3)}" for body in bodies]
+
+
+def join(edition, messages):
+    """Takes all of one survey's messages, in any order. It can't read a survey that lacks one."""
+    matches = [MESSAGE.fullmatch(message) for message in messages]
+    if not all(matches):
+        raise SurveyError("a message isn't part of a survey")
+    packed = "".join(match[2] for match in sorted(matches, key=lambda match: int(match[1])))
+    if sorted(split(edition, packed)) != sorted(messages):
+        raise SurveyError("the messages aren't one whole survey of this edition")
+    return packed
+
+
+def main(arguments):
+    if len(arguments) != 2 or arguments[0] not in ("pack", "unpack"):
+        sys.exit("usage: wellpack.py pack|unpack EDITION.json")
+    try:
+        with open(arguments[1], encoding="utf-8") as file:
+            edition = json.load(file)
+        if arguments[0] == "pack":
+            print(*split(edition, pack(edition, json.load(sys.stdin))), sep="\n")
+        else:
+            print(json.dumps(unpack(edition, join(edition, sys.stdin.read().splitlines()))))
+    except (OSError, ValueError) as error:
+        sys.exit(f"wellpack: {error}")
+
+
+if __name__ == "__main__":
+    main(sys.argv[1:])

@@ -3,6 +3,7 @@
 
 import json
 import pathlib
+import subprocess
 import sys
 import unittest
 
@@ -59,6 +60,34 @@ class Packing(unittest.TestCase):
         for packed in ["", "010001000", "01000100000", "0100013000", "01a0010000", "0100010001*"]:
             with self.subTest(packed), self.assertRaises(wellpack.SurveyError):
                 wellpack.unpack(EDITION, packed)
+
+
+class Messages(unittest.TestCase):
+    def test_a_short_survey_is_one_message(self):
+        self.assertEqual(wellpack.split(EDITION, "0100010000"), ["WP1 BS9AF9 1/1 0100010000 RZ2"])
+
+    def test_parts_fit_in_a_text_message_and_join_in_any_order(self):
+        edition, packed = {"edition": 99}, "7" * 138 * 99
+        messages = wellpack.split(edition, packed)
+        self.assertEqual(max(map(len, messages)), 160)
+        self.assertEqual(wellpack.join(edition, messages[::-1]), packed)
+        self.assertRaises(wellpack.SurveyError, wellpack.split, edition, packed + "7")
+
+    def test_only_a_whole_survey_is_joined(self):
+        first, second = wellpack.split(EDITION, "1" * 200)
+        _, other = wellpack.split(EDITION, "2" * 200)
+        changed = second.replace("1111", "1112", 1)
+        for messages in [[first], [first, other], [first, changed], [first, "hello"]]:
+            with self.subTest(messages), self.assertRaises(wellpack.SurveyError):
+                wellpack.join(EDITION, messages)
+
+    def test_the_command_unpacks_what_it_packs(self):
+        def run(command, text):
+            line = [sys.executable, ROOT / "legacy/wellpack.py", command, ROOT / "editions/1.json"]
+            return subprocess.check_output(line, input=text, text=True)
+
+        answers = BROKEN | {"remarks": "Dry. " * 60}
+        self.assertEqual(json.loads(run("unpack", run("pack", json.dumps(answers)))), answers)
 
 
 unittest.main()
