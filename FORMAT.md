@@ -11,9 +11,9 @@ An edition of the questionnaire is a JSON file, as in editions/. It has an `edit
 | `text` | `max_length` | The text's length. The text itself follows the code |
 | `group` | `max`, and its own `questions` | The number of entries. Each entry's answers follow the code |
 
-Groups don't nest. A text may have ASCII letters, digits, spaces and `.,-'/()?!:+`.
+Groups don't nest. `min` and `max` have at most 15 digits, and `max_length` and a group's `max` are at most 13,662. A text may have ASCII letters, digits, spaces and `.,-'/()?!:+`.
 
-A question with a `when` is asked only if every test in that list passes, and is skipped otherwise. A test names an earlier question, either outside any group or in the same entry:
+A question with a `when` is asked only if every test in that list passes, and is skipped otherwise. A test names an earlier question, either outside any group or in the same entry, but not its own group:
 
     {"question": "status", "is": ["partial", "broken"]}      for a choice
     {"question": "days_down", "at_least": 14, "at_most": 90}  for a number or a group's size; either may be left out

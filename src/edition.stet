@@ -1,0 +1,38 @@
+// One edition of the questionnaire, in the form that the decoder walks. FORMAT.md explains codes.
+import time
+
+pub type Number = Int where 1 <= it <= 99
+
+// A number in an edition has at most 15 digits, which every reader of JSON keeps exactly.
+pub type Bound = Int where -999_999_999_999_999 <= it <= 999_999_999_999_999
+pub type Code = Int where 0 <= it <= 2 * 999_999_999_999_999
+
+pub type Kind = choice(options: List<Text>) | number(min: Bound) | date | text | group
+
+// The earlier question that a test looks at, by its position in the edition or in the same entry.
+pub type Source = section(Size) | member(Size)
+pub type Accepted = one_of(List<Code>) | between(low: Int, high: Int)
+pub data Test { source: Source, accepted: Accepted }
+
+pub data Question { name: Text, kind: Kind, largest_code: Code, when: List<Test> = [] }
+
+// A question outside any group. If it is a group, its `members` are asked for each entry.
+pub data Section { question: Question, members: List<Question> = [] }
+
+pub data Edition { number: Number, sections: List<Section> }
+
+// What the monitor answered. `text` is empty except for a text question, whose code is its length.
+pub data Value { code: Code, text: List<u8> = [] }
+
+const first_day = time.Date.of(2020, 1, 1) else panic("that's a date")
+
+// Returns a value of this question as people write it. For a group, that's its number of entries.
+pub fn Question.describe(self, value: Value) -> Text {
+  match @kind {
+    :choice(options) => options[value.code]
+    :number(min) => "{min + value.code}"
+    :date => "{first_day.plus_days(value.code) else panic("a date's code has three digits")}"
+    :text => value.text.utf8() else panic("a text answer is ASCII")
+    :group => "{value.code}"
+  }
+}

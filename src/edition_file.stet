@@ -1,0 +1,139 @@
+// Reads an edition's JSON file, and refuses one that couldn't be walked in just one way.
+import json { Json }
+import ./edition { Accepted, Bound, Code, Edition, Kind, Question, Section, Source, Test }
+
+type Name = Text where not it.is_empty(), "can't be empty"
+
+// 99 parts of 138 characters can't hold a longer text.
+type Count = Int where 1 <= it <= 99 * 138
+
+data FileTest { question: Text, options: List<Text>?, at_least: Bound?, at_most: Bound? }
+
+data FileChoice { name: Name, when: List<FileTest> = [], options: List<Name> }
+data FileNumber { name: Name, when: List<FileTest> = [], min: Bound, max: Bound }
+data FileDate { name: Name, when: List<FileTest> = [] }
+data FileText { name: Name, when: List<FileTest> = [], max_length: Count }
+data FileGroup { name: Name, when: List<FileTest> = [], max: Count, questions: List<FileQuestion> }
+
+type FileQuestion =
+  | choice(FileChoice)
+  | number(FileNumber)
+  | date(FileDate)
+  | text(FileText)
+  | group(FileGroup)
+
+data File { edition: edition.Number, questions: List<FileQuestion> }
+
+FileTest is Json { options as "is" }
+FileQuestion is Json { tag = :member("type") }
+File is Json
+
+pub data Invalid { message: Text }
+
+fn invalid(name: Str, problem: Str) -> Invalid { Invalid { message: "{name}: {problem}" } }
+
+const last_day_code = 36 * 36 * 36 - 1
+
+// The questions that a test may name.
+data Scope { sections: [Section], members: [Question] = [] }
+
+fn Scope.find(self, name: Str) -> (Source, Question)? {
+  if @members.find_where(member => member.name == name) is some(at) {
+    return (:member(at), @members[at])
+  }
+
+  at = try @sections.find_where(section => section.question.name == name)
+  (:section(at), @sections[at].question)
+}
+
+fn accepted_range(test: FileTest, min: Bound, largest_code: Code) -> Accepted? {
+  if test.options is not none or (test.at_least is none and test.at_most is none) { return none }
+  low = (test.at_least else min) - min
+  high = (test.at_most else (min + largest_code)) - min
+  if low > high or low > largest_code or high < 0 { return none }
+  :between(low, high)
+}
+
+fn accepted_options(test: FileTest, options: [Text]) -> Accepted? {
+  named = try test.options
+  if named.is_empty() or test.at_least is not none or test.at_most is not none { return none }
+  var codes = List<Code>()
+  for option in named { codes.push(try options.find(option)) }
+  :one_of(codes)
+}
+
+// Returns none if the test doesn't suit the question, or if no answer could pass it.
+fn accepted_codes(test: FileTest, question: Question) -> Accepted? {
+  match question.kind {
+    :choice(options) => accepted_options(test, options)
+    :number(min) => accepted_range(test, min, question.largest_code)
+    :group => accepted_range(test, 0, question.largest_code)
+    :date | :text => none
+  }
+}
+
+fn Scope.question(self, name: Str, tests: [FileTest], kind: Kind, largest_code: Code) -> Question {
+  var when = List<Test>()
+  for test in tests {
+    (source, earlier) = @find(test.question)
+      else fail invalid(name, "{test.question} isn't an earlier question that it can depend on")
+    accepted = accepted_codes(test, earlier)
+      else fail invalid(name, "its test doesn't fit the answers to {test.question}")
+    when.push(Test { source, accepted })
+  }
+
+  Question { name, kind, largest_code, when }
+}
+
+fn Scope.read(self, written: FileQuestion) -> Question {
+  match written {
+    :choice(FileChoice { name, when, options }) => {
+      if options.is_empty() { fail invalid(name, "it has no options") }
+      if Set.of(options).size < options.size { fail invalid(name, "an option is repeated") }
+      @question(name, when, :choice(options.map(option => Text(option))), options.size - 1)
+    }
+    :number(FileNumber { name, when, min, max }) => {
+      if min > max { fail invalid(name, "min is above max") }
+      @question(name, when, :number(min), max - min)
+    }
+    :date(date) => @question(date.name, date.when, :date, last_day_code)
+    :text(text) => @question(text.name, text.when, :text, text.max_length)
+    :group(group) => @question(group.name, group.when, :group, group.max)
+  }
+}
+
+fn read_members(group: FileGroup, sections: [Section]) -> List<Question> {
+  if group.questions.is_empty() { fail invalid(group.name, "it has no questions") }
+  var members = List<Question>()
+  for written in group.questions {
+    if written is :group(inner) { fail invalid(inner.name, "a group can't be inside a group") }
+    members.push(Scope { sections, members }.read(written))
+  }
+
+  members
+}
+
+fn check_names(sections: [Section]) {
+  var names = Set<Text>()
+  for section in sections {
+    for question in [section.question] + section.members {
+      if names.has(question.name) { fail invalid(question.name, "two questions have this name") }
+      names.add(question.name)
+    }
+  }
+}
+
+pub fn parse(text: Str) -> Edition {
+  file = json.decode_strict<File>(text) catch e { fail Invalid { message: "{e}" } }
+  if file.questions.is_empty() { fail Invalid { message: "it has no questions" } }
+
+  var sections = List<Section>()
+  for written in file.questions {
+    question = Scope { sections }.read(written)
+    members = if written is :group(group) { read_members(group, sections) } else { [] }
+    sections.push(Section { question, members })
+  }
+
+  check_names(sections)
+  Edition { number: file.edition, sections }
+}
