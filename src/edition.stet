@@ -1,5 +1,6 @@
 // One edition of the questionnaire, in the form that the decoder walks. FORMAT.md explains codes.
 import time
+import ./base36
 
 pub type Number = Int where 1 <= it <= 99
 
@@ -14,6 +15,13 @@ pub type Source = section(Size) | member(Size)
 pub type Accepted = one_of(List<Code>) | between(low: Int, high: Int)
 pub data Test { source: Source, accepted: Accepted }
 
+pub fn Accepted.has(self, code: Code) -> Bool {
+  match self {
+    :one_of(codes) => codes.has(code)
+    :between(low, high) => low <= code <= high
+  }
+}
+
 pub data Question { name: Text, kind: Kind, largest_code: Code, when: List<Test> = [] }
 
 // A question outside any group. If it is a group, its `members` are asked for each entry.
@@ -23,6 +31,9 @@ pub data Edition { number: Number, sections: List<Section> }
 
 // What the monitor answered. `text` is empty except for a text question, whose code is its length.
 pub data Value { code: Code, text: List<u8> = [] }
+
+// Returns how many digits each of this question's codes is written in.
+pub fn Question.width(self) -> Size { base36.width(@largest_code) }
 
 const first_day = time.Date.of(2020, 1, 1) else panic("that's a date")
 

@@ -1,0 +1,59 @@
+// What's known of a survey's answers, and which questions those answers lead to.
+import ./edition { Edition, Question, Source, Test, Value }
+
+// `lost` also covers a question that may have been skipped, if the answer that decides is lost.
+pub type Answer = answered(Value) | refused | skipped | lost
+
+// The answers to one section. A group that was answered has an entry for each repeat, and an entry
+// has an answer for each of the group's members.
+pub data Response { answer: Answer, entries: List<List<Answer>> = [] }
+
+pub type Branch = asked | skipped | unknown
+
+fn answer_at(source: Source, responses: [Response], entry: [Answer]) -> read Answer {
+  match source {
+    :section(at) => responses[at].answer
+    :member(at) => entry[at]
+  }
+}
+
+fn branch_of_test(test: Test, answer: Answer) -> Branch {
+  match answer {
+    :answered(value) => if test.accepted.has(value.code) { :asked } else { :skipped }
+    :refused | :skipped => :skipped
+    :lost => :unknown
+  }
+}
+
+// Says whether a question was asked, given the earlier responses and its entry's earlier answers.
+// One failed test settles it, even if another's answer is lost.
+pub fn branch(question: Question, responses: [Response], entry: [Answer]) -> Branch {
+  var so_far = Branch.asked
+  for test in question.when {
+    match branch_of_test(test, answer_at(test.source, responses, entry)) {
+      :asked => {}
+      :skipped => return :skipped
+      :unknown => so_far = :unknown
+    }
+  }
+
+  so_far
+}
+
+// One answer with its question. `entry` counts from 1, and is none outside a group.
+pub data Cell { question: read Question, entry: Int?, answer: read Answer }
+
+// Lists a survey's answers in the order of the questionnaire.
+pub fn cells(edition: Edition, responses: [Response]) -> List<Cell> {
+  var all = List<Cell>()
+  for at, section in edition.sections {
+    all.push(Cell { question: section.question, entry: none, answer: responses[at].answer })
+    for index, entry in responses[at].entries {
+      for position, question in section.members {
+        all.push(Cell { question, entry: index + 1, answer: entry[position] })
+      }
+    }
+  }
+
+  all
+}
