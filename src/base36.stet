@@ -23,10 +23,24 @@ fn digit_value(character: u8) -> Int? {
 // Returns none if there's anything but digits, or if the number is above `largest`.
 pub fn parse(digits: [u8], largest: Size) -> Size? {
   var number = 0
-  for digit in digits {
-    number = number * 36 + try digit_value(digit)
+  for character in digits {
+    number = number * 36 + try digit_value(character)
     if number > largest { return none }
   }
 
   number
+}
+
+fn digit(value: Int) -> u8 {
+  require 0 <= value < 36
+
+  if value < 10 { '0' + u8(value) } else { 'A' + u8(value - 10) }
+}
+
+// Returns the number's last `count` digits, padded with zeros.
+pub fn format(number: Size, count: Size) -> List<u8> {
+  if count == 0 { return [] }
+  var digits = format(number / 36, count - 1)
+  digits.push(digit(number % 36))
+  digits
 }
