@@ -2,17 +2,26 @@ import cli
 import io
 import system
 import ./bundle { Bundle, Joiner }
+import ./edition { Edition }
+import ./edition_file
 import ./inbox
 import ./reports
+import ./survey { Survey }
 
 // Decodes water point surveys from text messages. An inbox is a CSV file with the columns sender
 // and text. Each command prints CSV.
 type Command =
-  | resend(inboxes: Inboxes)  // list the parts to request again
+  | table(inboxes: Inboxes, Options)  // list every answer
+  | resend(inboxes: Inboxes)          // list the parts to request again
 
 type Inboxes = List<cli.File> where it.size > 0
 
+data Options {
+  editions: cli.File,  // the folder that has a JSON file for each edition
+}
+
 Command is cli.Cli
+Options is cli.Cli { editions as "-e --editions FOLDER" }
 
 data BadInput { message: Text }
 
@@ -32,19 +41,68 @@ fn read_inboxes(files: [cli.File]) -> List<Bundle> {
   joiner.finish()
 }
 
-fn run(command: Command) -> Text {
+fn read_editions(folder: cli.File) -> List<Edition> {
+  var editions = List<Edition>()
+  names = io.list_names(folder.path()) catch e { fail BadInput { message: e.unquoted() } }
+  for name in names.filter(name => name.ends_with(".json") and not name.starts_with(".")) {
+    text = io.read_text("{folder.path()}/{name}") catch e {
+      fail BadInput { message: e.unquoted() }
+    }
+
+    edition = edition_file.parse(text) catch e { fail BadInput { message: "{name}: {e.message}" } }
+    if editions.any(other => other.number == edition.number) {
+      fail BadInput { message: "{name}: another file is edition {edition.number} too" }
+    }
+
+    editions.push(edition)
+  }
+
+  editions
+}
+
+// `needs_attention` means that a survey couldn't be decoded.
+data Outcome { output: Text, needs_attention: Bool }
+
+// Decodes every survey that has arrived, whole or in part, and reports on those that it could.
+fn report_on(inboxes: [cli.File], options: Options, report: fn([Survey]) -> Text) -> Outcome {
+  editions = read_editions(options.editions)
+  bundles = read_inboxes(inboxes)
+  var surveys = List<Survey>(), needs_attention = false
+  for bundle in bundles {
+    if not bundle.has_arrived() { continue }
+    decoded = survey.decode(bundle, editions) catch e {
+      id = bundle.id
+      warn("survey {id.label.code} from {id.sender}, edition {id.label.edition}, is left out: {e}")
+      needs_attention = true
+      continue
+    }
+
+    surveys.push(decoded)
+  }
+
+  Outcome { output: report(surveys), needs_attention }
+}
+
+fn run(command: Command) -> Outcome {
   match command {
-    :resend(inboxes) => reports.requests(read_inboxes(inboxes))
+    :table(inboxes, options) => report_on(inboxes, options, reports.answer_table)
+    :resend(inboxes) => Outcome {
+      output: reports.requests(read_inboxes(inboxes)),
+      needs_attention: false,
+    }
   }
 }
 
 fn main() -> u8 {
   command = cli.read<Command>("wellsurvey") catch e { return cli.report(e) }
-  output = run(command) catch e {
+  outcome = run(command) catch e {
     warn(e.message)
     return 2
   }
 
-  io.write_stdout(output) catch e { return io.report(3, "wellsurvey: output was lost: {e}") }
-  0
+  io.write_stdout(outcome.output) catch e {
+    return io.report(3, "wellsurvey: output was lost: {e}")
+  }
+
+  if outcome.needs_attention { 1 } else { 0 }
 }

@@ -1,6 +1,8 @@
 // What the commands print, as CSV.
 import csv
+import ./answers { Cell }
 import ./bundle { Bundle, SurveyId }
+import ./survey { Survey }
 
 // Texts come from the field, so they're written in a way that a spreadsheet won't run.
 fn start(header: [Text]) -> csv.Writer {
@@ -15,6 +17,29 @@ fn write_survey_row(edit out: csv.Writer, id: SurveyId, cells: [Text]) {
   out.write_cell("{id.label.edition}")
   for cell in cells { out.write_cell(cell) }
   out.end_row()
+}
+
+// The status has its own column, so that no text that a monitor types can pass for one.
+fn status_and_value(cell: Cell) -> (Text, Text) {
+  match cell.answer {
+    :answered(value) => ("answered", cell.question.describe(value))
+    :refused => ("refused", "")
+    :skipped => ("skipped", "")
+    :lost => ("lost", "")
+  }
+}
+
+pub fn answer_table(surveys: [Survey]) -> Text {
+  var out = start(["sender", "survey", "edition", "question", "entry", "status", "value"])
+  for survey in surveys {
+    for cell in survey.cells() {
+      entry = if cell.entry is some(number) { "{number}" } else { "" }
+      (status, value) = status_and_value(cell)
+      write_survey_row(edit out, survey.id, [cell.question.name, entry, status, value])
+    }
+  }
+
+  out.take_text()
 }
 
 pub fn requests(bundles: [Bundle]) -> Text {

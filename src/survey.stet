@@ -1,0 +1,22 @@
+// Decodes a joined survey with the edition that it names.
+import ./answers { Cell, Response }
+import ./bundle { Bundle, SurveyId }
+import ./edition { Edition }
+import ./unpack { unpack }
+
+pub data Survey { id: SurveyId, edition: read Edition, responses: List<Response> }
+
+pub data NoSuchEdition {}
+
+NoSuchEdition is Shown {
+  fn text(self) -> Text { "there's no file for its edition" }
+}
+
+pub fn decode(bundle: Bundle, editions: [Edition]) -> Survey {
+  edition = editions.first_where(each => each.number == bundle.id.label.edition)
+    else fail NoSuchEdition {}
+  responses = unpack(edition, bundle.characters(), bundle.is_complete())
+  Survey { id: bundle.id, edition, responses }
+}
+
+pub fn Survey.cells(self) -> List<Cell> { answers.cells(@edition, @responses) }
