@@ -29,6 +29,10 @@ pub data Section { question: Question, members: List<Question> = [] }
 
 pub data Edition { number: Number, sections: List<Section> }
 
+pub fn Edition.questions(self) -> List<Question> {
+  @sections.flat_map(section => [section.question] + section.members)
+}
+
 // What the monitor answered. `text` is empty except for a text question, whose code is its length.
 pub data Value { code: Code, text: List<u8> = [] }
 

@@ -113,13 +113,11 @@ fn read_members(group: FileGroup, sections: [Section]) -> List<Question> {
   members
 }
 
-fn check_names(sections: [Section]) {
+fn check_names(questions: [Question]) {
   var names = Set<Text>()
-  for section in sections {
-    for question in [section.question] + section.members {
-      if names.has(question.name) { fail invalid(question.name, "two questions have this name") }
-      names.add(question.name)
-    }
+  for question in questions {
+    if names.has(question.name) { fail invalid(question.name, "two questions have this name") }
+    names.add(question.name)
   }
 }
 
@@ -134,6 +132,7 @@ pub fn parse(text: Str) -> Edition {
     sections.push(Section { question, members })
   }
 
-  check_names(sections)
-  Edition { number: file.edition, sections }
+  parsed = Edition { number: file.edition, sections }
+  check_names(parsed.questions())
+  parsed
 }

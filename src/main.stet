@@ -12,6 +12,7 @@ import ./survey { Survey }
 // and text. Each command prints CSV.
 type Command =
   | table(inboxes: Inboxes, Options)  // list every answer
+  | rates(inboxes: Inboxes, Options)  // sum up each question
   | resend(inboxes: Inboxes)          // list the parts to request again
 
 type Inboxes = List<cli.File> where it.size > 0
@@ -86,6 +87,7 @@ fn report_on(inboxes: [cli.File], options: Options, report: fn([Survey]) -> Text
 fn run(command: Command) -> Outcome {
   match command {
     :table(inboxes, options) => report_on(inboxes, options, reports.answer_table)
+    :rates(inboxes, options) => report_on(inboxes, options, reports.rates)
     :resend(inboxes) => Outcome {
       output: reports.requests(read_inboxes(inboxes)),
       needs_attention: false,

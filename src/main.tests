@@ -155,3 +155,31 @@ test "a mistake in the editions stops the command" with scenarios {
       == refusal("copy.json: well: min is above max")
   })
 }
+
+test "rates pool the editions that offer the same options, and keep the others apart"
+    with scenarios {
+  with_tool(() => {
+    rows = rows_of("rates -e editions inbox.csv")
+    expect rows[..9] == [
+      "question,editions,option,count,percent,answered,refused,skipped,lost",
+      "well,1 2,,,,4,0,0,0",
+      "visited,1 2,,,,4,0,0,0",
+      "status,1 2,working,1,33.3,3,1,0,0",
+      "status,1 2,partial,1,33.3,3,1,0,0",
+      "status,1 2,broken,1,33.3,3,1,0,0",
+      "fault,1,pump,0,,0,0,2,0",
+      "fault,1,pipe,0,,0,0,2,0",
+      "fault,1,dry,0,,0,0,2,0",
+    ]
+    expect rows.has("fault,2,pump,1,50.0,2,0,0,0")
+    expect rows.has("pays,1 2,yes,3,75.0,4,1,0,0")
+    expect rows.has("water,2,clear,0,,0,0,1,1")
+  })
+}
+
+test "an empty inbox has no rates" with scenarios {
+  with_tool(() => {
+    write_inbox("empty.csv", [])
+    expect rows_of("rates -e editions empty.csv").size == 1
+  })
+}

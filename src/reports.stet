@@ -2,6 +2,7 @@
 import csv
 import ./answers { Cell }
 import ./bundle { Bundle, SurveyId }
+import ./summary { Topic }
 import ./survey { Survey }
 
 // Texts come from the field, so they're written in a way that a spreadsheet won't run.
@@ -36,6 +37,29 @@ pub fn answer_table(surveys: [Survey]) -> Text {
       entry = if cell.entry is some(number) { "{number}" } else { "" }
       (status, value) = status_and_value(cell)
       write_survey_row(edit out, survey.id, [cell.question.name, entry, status, value])
+    }
+  }
+
+  out.take_text()
+}
+
+fn write_topic_row(edit out: csv.Writer, topic: Topic, option: Text, count: Text, percent: Text) {
+  editions = topic.editions.map(number => "{number}").join(" ")
+  tally = topic.tally
+  counts = [tally.answered, tally.refused, tally.skipped, tally.lost].map(total => "{total}")
+  out.write_row([topic.name, editions, option, count, percent] + counts)
+}
+
+// A choice has a row for each option. Any other question has one row, with no rate.
+pub fn rates(surveys: [Survey]) -> Text {
+  var out = start([
+    "question", "editions", "option", "count", "percent", "answered", "refused", "skipped", "lost",
+  ])
+  for topic in summary.summarize(surveys) {
+    if topic.options.is_empty() { write_topic_row(edit out, topic, "", "", "") }
+    for at, option in topic.options {
+      percent = if topic.tally.rate(at) is some(rate) { "{rate}" } else { "" }
+      write_topic_row(edit out, topic, option, "{topic.tally.chosen[at]}", percent)
     }
   }
 
