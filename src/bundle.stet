@@ -41,6 +41,10 @@ pub fn Bundle.characters(self) -> List<u8> {
   characters
 }
 
+pub fn Bundle.messages(self) -> List<Text> {
+  @slots.filter_map(slot => if slot is :received(part) { part.text } else { none })
+}
+
 pub data Request { part: Int, gap: Gap }
 
 pub fn Bundle.requests(self) -> List<Request> {

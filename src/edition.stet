@@ -27,7 +27,8 @@ pub data Question { name: Text, kind: Kind, largest_code: Code, when: List<Test>
 // A question outside any group. If it is a group, its `members` are asked for each entry.
 pub data Section { question: Question, members: List<Question> = [] }
 
-pub data Edition { number: Number, sections: List<Section> }
+// `json` is the file that it was read from, which the old unpacker reads for itself.
+pub data Edition { number: Number, sections: List<Section>, json: Text }
 
 pub fn Edition.questions(self) -> List<Question> {
   @sections.flat_map(section => [section.question] + section.members)

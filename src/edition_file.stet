@@ -24,7 +24,11 @@ type FileQuestion =
 
 data File { edition: edition.Number, questions: List<FileQuestion> }
 
-FileTest is Json { options as "is" }
+FileTest is Json {
+  options as "is"
+  null_is_none = false
+}
+
 FileQuestion is Json { tag = :member("type") }
 File is Json
 
@@ -132,7 +136,7 @@ pub fn parse(text: Str) -> Edition {
     sections.push(Section { question, members })
   }
 
-  parsed = Edition { number: file.edition, sections }
+  parsed = Edition { number: file.edition, sections, json: text }
   check_names(parsed.questions())
   parsed
 }

@@ -1,7 +1,8 @@
 import cli
 import io
 import system
-import ./bundle { Bundle, Joiner }
+import ./bundle { Bundle, Joiner, SurveyId }
+import ./compare { Comparison, compare }
 import ./edition { Edition }
 import ./edition_file
 import ./inbox
@@ -11,9 +12,10 @@ import ./survey { Survey }
 // Decodes water point surveys from text messages. An inbox is a CSV file with the columns sender
 // and text. Each command prints CSV.
 type Command =
-  | table(inboxes: Inboxes, Options)  // list every answer
-  | rates(inboxes: Inboxes, Options)  // sum up each question
-  | resend(inboxes: Inboxes)          // list the parts to request again
+  | table(inboxes: Inboxes, Options)    // list every answer
+  | rates(inboxes: Inboxes, Options)    // sum up each question
+  | compare(inboxes: Inboxes, Options)  // check complete surveys against the old unpacker
+  | resend(inboxes: Inboxes)            // list the parts to request again
 
 type Inboxes = List<cli.File> where it.size > 0
 
@@ -27,6 +29,10 @@ Options is cli.Cli { editions as "-e --editions FOLDER" }
 data BadInput { message: Text }
 
 fn warn(message: Str) { Log.line("wellsurvey: {system.unquoted_line(message)}") }
+
+fn warn_left_out(id: SurveyId, reason: Str) {
+  warn("survey {id.label.code} from {id.sender}, edition {id.label.edition}, is left out: {reason}")
+}
 
 fn read_inboxes(files: [cli.File]) -> List<Bundle> {
   var joiner = Joiner()
@@ -61,7 +67,7 @@ fn read_editions(folder: cli.File) -> List<Edition> {
   editions
 }
 
-// `needs_attention` means that a survey couldn't be decoded.
+// `needs_attention` means that a survey couldn't be decoded, or didn't pass the comparison.
 data Outcome { output: Text, needs_attention: Bool }
 
 // Decodes every survey that has arrived, whole or in part, and reports on those that it could.
@@ -72,8 +78,7 @@ fn report_on(inboxes: [cli.File], options: Options, report: fn([Survey]) -> Text
   for bundle in bundles {
     if not bundle.has_arrived() { continue }
     decoded = survey.decode(bundle, editions) catch e {
-      id = bundle.id
-      warn("survey {id.label.code} from {id.sender}, edition {id.label.edition}, is left out: {e}")
+      warn_left_out(bundle.id, "{e}")
       needs_attention = true
       continue
     }
@@ -84,10 +89,29 @@ fn report_on(inboxes: [cli.File], options: Options, report: fn([Survey]) -> Text
   Outcome { output: report(surveys), needs_attention }
 }
 
+fn compare_all(inboxes: [cli.File], options: Options) -> Outcome {
+  editions = read_editions(options.editions)
+  var compared = List<(SurveyId, Comparison)>(), needs_attention = false
+  for bundle in read_inboxes(inboxes) {
+    if not bundle.is_complete() { continue }
+    comparison = compare(bundle, editions) catch e {
+      warn_left_out(bundle.id, "{e}")
+      needs_attention = true
+      continue
+    }
+
+    if not comparison.is_clean() { needs_attention = true }
+    compared.push((bundle.id, comparison))
+  }
+
+  Outcome { output: reports.comparisons(compared), needs_attention }
+}
+
 fn run(command: Command) -> Outcome {
   match command {
     :table(inboxes, options) => report_on(inboxes, options, reports.answer_table)
     :rates(inboxes, options) => report_on(inboxes, options, reports.rates)
+    :compare(inboxes, options) => compare_all(inboxes, options)
     :resend(inboxes) => Outcome {
       output: reports.requests(read_inboxes(inboxes)),
       needs_attention: false,

@@ -1,6 +1,7 @@
 // These tests run the real main on a simulated machine, mostly on the inbox in example/.
 import server/scenarios { CommandResult, run_command, write_file }
 import ./message
+import ./old_unpacker { OldUnpacker }
 import ./samples
 
 const example: Str = embed "../example/inbox.csv"
@@ -181,5 +182,35 @@ test "an empty inbox has no rates" with scenarios {
   with_tool(() => {
     write_inbox("empty.csv", [])
     expect rows_of("rates -e editions empty.csv").size == 1
+  })
+}
+
+test "compare checks the complete surveys, and no others" with scenarios {
+  with_tool(() => {
+    expect run_command("compare -e editions inbox.csv").exit_code == 0
+    expect rows_of("compare -e editions inbox.csv") == [
+      "sender,survey,edition,agreement,repacks,detail",
+      "+254700000001,28KCDH,1,same,yes,",
+      "+254700000002,LHO59B,2,same,yes,",
+      "+254700000001,1QRFCT,1,same,yes,",
+    ]
+  })
+}
+
+test "compare exits with 1 unless every complete survey is read the same" with scenarios {
+  with_tool(() => {
+    write_inbox("one.csv", [(1, "0100010000")])
+    OldUnpacker.unpack.answer_next(:rejected("no"))
+    differs = run_command("compare -e editions one.csv")
+    expect differs.exit_code == 1
+    expect differs.stdout.lines()[1] == "ann,BS9AF9,1,different,yes,only old rejects it: no"
+
+    write_inbox("misfit.csv", [(2, "0100010000")])
+    misfit = run_command("compare -e editions misfit.csv")
+    expect misfit.exit_code == 1 and misfit.stdout.contains("ann,BS9AF9,2,both reject,,it ends")
+
+    write_inbox("unknown.csv", [(3, "0100010000")])
+    unknown = run_command("compare -e editions unknown.csv")
+    expect unknown.exit_code == 1 and unknown.stderr.contains("there's no file for its edition")
   })
 }

@@ -2,6 +2,7 @@
 import csv
 import ./answers { Cell }
 import ./bundle { Bundle, SurveyId }
+import ./compare { Comparison }
 import ./summary { Topic }
 import ./survey { Survey }
 
@@ -61,6 +62,22 @@ pub fn rates(surveys: [Survey]) -> Text {
       percent = if topic.tally.rate(at) is some(rate) { "{rate}" } else { "" }
       write_topic_row(edit out, topic, option, "{topic.tally.chosen[at]}", percent)
     }
+  }
+
+  out.take_text()
+}
+
+pub fn comparisons(compared: [(SurveyId, Comparison)]) -> Text {
+  var out = start(["sender", "survey", "edition", "agreement", "repacks", "detail"])
+  for (id, comparison) in compared {
+    (agreement, detail): (Text, Text) = match comparison.agreement {
+      :same => ("same", "")
+      :different(how) => ("different", how)
+      :both_reject(why) => ("both reject", why)
+    }
+
+    repacks = comparison.repacks.map(does => if does { "yes" } else { "no" }) else ""
+    write_survey_row(edit out, id, [agreement, repacks, detail])
   }
 
   out.take_text()

@@ -12,9 +12,12 @@ NoSuchEdition is Shown {
   fn text(self) -> Text { "there's no file for its edition" }
 }
 
+pub fn edition_of(bundle: Bundle, editions: [Edition]) -> read Edition {
+  editions.first_where(each => each.number == bundle.id.label.edition) else fail NoSuchEdition {}
+}
+
 pub fn decode(bundle: Bundle, editions: [Edition]) -> Survey {
-  edition = editions.first_where(each => each.number == bundle.id.label.edition)
-    else fail NoSuchEdition {}
+  edition = edition_of(bundle, editions)
   responses = unpack(edition, bundle.characters(), bundle.is_complete())
   Survey { id: bundle.id, edition, responses }
 }

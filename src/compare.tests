@@ -1,0 +1,53 @@
+import ./bundle { Joiner, Part }
+import ./samples
+
+fn bundle_of(edition: Edition, characters: [u8]) -> Bundle {
+  var joiner = Joiner()
+  for bytes in message.split(edition.number, characters) {
+    text = bytes.utf8_lossy()
+    :intact(header, part) = message.parse(text) else panic("it wasn't changed")
+    joiner.add_intact("ann", header, Part { characters: part, text })
+  }
+
+  joiner.finish()[0]
+}
+
+fn compared(characters: Str) -> Comparison {
+  compare(bundle_of(samples.first(), characters), [samples.first()])
+}
+
+test "the real old unpacker agrees on whatever is filled in" (seed: u32, is_first: Bool) {
+  edition = if is_first { samples.first() } else { samples.second() }
+  bundle = bundle_of(edition, pack(edition, samples.fill_in(edition, seed)))
+  expect compare(bundle, [edition]) == Comparison { agreement: :same, repacks: true }
+}
+
+type Printable = u8 where 32 <= it <= 126
+
+test "both accept a changed survey, or both reject it" (seed: u32, position: u16, byte: Printable) {
+  edition = samples.second()
+  var characters = pack(edition, samples.fill_in(edition, seed))
+  characters[Int(position) % characters.size] = byte
+  comparison = compare(bundle_of(edition, characters), [edition])
+  expect comparison.is_clean() or comparison.agreement is :both_reject(_)
+}
+
+test "the first difference is named" {
+  well = Reply { question: "well", entry: none, value: "37" }
+  OldUnpacker.unpack.answer_next(:replies([Reply { ..well, value: none }]))
+  expect compared("0100010000").agreement
+    == :different("new has well = 37, and old has well refused")
+
+  OldUnpacker.unpack.answer_next(:replies([well]))
+  expect compared("0100010000").agreement
+    == :different("new has visited = 2020-01-02, and old has nothing more")
+}
+
+test "a survey that only one of them rejects is a difference" {
+  OldUnpacker.unpack.answer_next(:rejected("no"))
+  expect compared("0100010000").agreement == :different("only old rejects it: no")
+
+  OldUnpacker.unpack.answer_next(:replies([]))
+  expect compared("0").agreement
+    == :different("only new rejects it: it ends before the edition's last question")
+}
