@@ -29,11 +29,21 @@ pub fn Bundle.has_arrived(self) -> Bool {
   @slots.any(slot => slot is :received(_) | :empty(:conflict))
 }
 
+spec fn characters_in(slot: Slot) -> [u8] {
+  if slot is :received(part) { part.characters } else { [] }
+}
+
 // Returns the characters before the first gap. Those after it can't be tied to their questions,
 // since the missing answers decide which questions were asked.
 pub fn Bundle.characters(self) -> List<u8> {
+  spec first_gap = @slots.find_where(slot => slot is :empty(_)) else @slots.size
+  claim result == @slots[..first_gap].flat_map(characters_in)
+
   var characters = List<u8>()
-  for slot in @slots {
+  for at, slot in @slots {
+    invariant every earlier in @slots[..at] { earlier is :received(_) }
+    invariant characters == @slots[..at].flat_map(characters_in)
+
     :received(part) = slot else break
     characters.extend(part.characters)
   }
@@ -48,6 +58,15 @@ pub fn Bundle.messages(self) -> List<Text> {
 pub data Request { part: Int, gap: Gap }
 
 pub fn Bundle.requests(self) -> List<Request> {
+  // Every part that's lacking is asked for, and no other.
+  claim every at, slot in @slots {
+    if slot is :empty(gap) { result.has(Request { part: at + 1, gap }) }
+  }
+
+  claim every request in result {
+    1 <= request.part <= @slots.size and @slots[request.part - 1] == :empty(request.gap)
+  }
+
   var requests = List<Request>()
   for at, slot in @slots {
     if slot is :empty(gap) { requests.push(Request { part: at + 1, gap }) }

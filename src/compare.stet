@@ -40,6 +40,8 @@ fn first_difference(ours: [Reply], theirs: [Reply]) -> Text {
 }
 
 fn agreement(ours: Reading, theirs: Reading) -> Agreement {
+  claim (result is :same) == (ours is :replies(_) and ours == theirs)
+
   match (ours, theirs) {
     (:replies(a), :replies(b)) => if a == b { :same } else { :different(first_difference(a, b)) }
     (:replies(_), :rejected(reason)) => :different("only old rejects it: {reason}")

@@ -17,6 +17,16 @@ pub fn edition_of(bundle: Bundle, editions: [Edition]) -> read Edition {
 }
 
 pub fn decode(bundle: Bundle, editions: [Edition]) -> Survey {
+  claim if succeeds {
+    result.id == bundle.id and result.edition.number == bundle.id.label.edition
+  }
+
+  claim if succeeds {
+    result.responses == unpack(result.edition, bundle.characters(), bundle.is_complete())
+  }
+
+  claim (fails NoSuchEdition) == editions.all(each => each.number != bundle.id.label.edition)
+
   edition = edition_of(bundle, editions)
   responses = unpack(edition, bundle.characters(), bundle.is_complete())
   Survey { id: bundle.id, edition, responses }
