@@ -8,6 +8,10 @@ pub type Answer = answered(Value) | refused | skipped | lost
 // has an answer for each of the group's members.
 pub data Response { answer: Answer, entries: List<List<Answer>> = [] }
 
+pub spec fn has_lost(response: Response) -> Bool {
+  response.answer is :lost or any entry in response.entries { entry.has(:lost) }
+}
+
 pub type Branch = asked | skipped | unknown
 
 fn answer_at(source: Source, responses: [Response], entry: [Answer]) -> read Answer {

@@ -1,7 +1,17 @@
 // Numbers in a fixed count of digits, 0 to 9 and A to Z.
 
+pub spec fn digits_of(number: Int, count: Int) -> [u8] {
+  claim result.size == max(count, 0)
+
+  if count <= 0 { return [] }
+  last = number.floor_mod(36)
+  digits_of(number.floor_div(36), count - 1) + [u8(if last < 10 { 48 + last } else { 55 + last })]
+}
+
 // Returns how many digits this number needs.
 pub fn width(number: Size) -> Size {
+  claim result >= 1
+
   var digits = 1, left = number
   while left >= 36 {
     left /= 36
@@ -22,8 +32,14 @@ fn digit_value(character: u8) -> Int? {
 
 // Returns none if there's anything but digits, or if the number is above `largest`.
 pub fn parse(digits: [u8], largest: Size) -> Size? {
+  claim if result is some(number) {
+    number <= largest and digits_of(number, digits.size) == digits
+  }
+
   var number = 0
-  for character in digits {
+  for at, character in digits {
+    invariant 0 <= number <= largest and digits_of(number, at) == digits[..at]
+
     number = number * 36 + try digit_value(character)
     if number > largest { return none }
   }
@@ -39,6 +55,8 @@ fn digit(value: Int) -> u8 {
 
 // Returns the number's last `count` digits, padded with zeros.
 pub fn format(number: Size, count: Size) -> List<u8> {
+  claim result == digits_of(number, count)
+
   if count == 0 { return [] }
   var digits = format(number / 36, count - 1)
   digits.push(digit(number % 36))

@@ -1,7 +1,8 @@
 // Walks an edition over a survey's packed characters.
-import ./answers { Answer, Branch, Response, branch }
+import ./answers { Answer, Branch, Response, branch, has_lost }
 import ./base36
 import ./edition { Edition, Question, Section, Value }
+import ./pack { pack, spell, spell_answer, spell_entry, spell_response }
 
 // The ways in which characters can fail to be a survey of an edition.
 pub type Misfit = bad_answer(question: Text) | ends_early | runs_on
@@ -49,6 +50,9 @@ fn Reader.read_answer(edit self, question: Question) -> Answer {
 }
 
 fn Reader.follow(edit self, question: Question, taken: Branch) -> Answer {
+  claim if succeeds { @has_run_out == (old @has_run_out or result is :lost) }
+  claim if succeeds and not @has_run_out { old @rest == spell_answer(question, result) + @rest }
+
   match taken {
     :asked => @read_answer(question)
     :skipped => :skipped
@@ -57,8 +61,14 @@ fn Reader.follow(edit self, question: Question, taken: Branch) -> Answer {
 }
 
 fn Reader.read_entry(edit self, members: [Question], responses: [Response]) -> List<Answer> {
+  claim if succeeds { @has_run_out == (old @has_run_out or result.has(:lost)) }
+  claim if succeeds and not @has_run_out { old @rest == spell_entry(members, result) + @rest }
+
   var entry = List<Answer>()
-  for member in members {
+  for at, member in members {
+    invariant entry.size == at and @has_run_out == (old @has_run_out or entry.has(:lost))
+    invariant if not @has_run_out { old @rest == spell_entry(members, entry) + @rest }
+
     entry.push(@follow(member, branch(member, responses, entry)))
   }
 
@@ -66,10 +76,22 @@ fn Reader.read_entry(edit self, members: [Question], responses: [Response]) -> L
 }
 
 fn Reader.read_response(edit self, section: Section, responses: [Response]) -> Response {
+  claim if succeeds { @has_run_out == (old @has_run_out or has_lost(result)) }
+  claim if succeeds and not @has_run_out {
+    old @rest == spell_response(section, result.answer, result.entries) + @rest
+  }
+
   answer = @follow(section.question, branch(section.question, responses, []))
   var entries = List<List<Answer>>()
   if section.question.kind is :group and answer is :answered(count) {
-    for _ in 0..count.code { entries.push(@read_entry(section.members, responses)) }
+    for _ in 0..count.code {
+      invariant @has_run_out == (old @has_run_out or any entry in entries { entry.has(:lost) })
+      invariant if not @has_run_out {
+        old @rest == spell_response(section, answer, entries) + @rest
+      }
+
+      entries.push(@read_entry(section.members, responses))
+    }
   }
 
   Response { answer, entries }
@@ -78,8 +100,26 @@ fn Reader.read_response(edit self, section: Section, responses: [Response]) -> R
 // Returns a response for each section. If the survey isn't complete, `characters` has to be just
 // those that come before its first missing part.
 pub fn unpack(edition: Edition, characters: [u8], is_complete: Bool) -> List<Response> {
+  // A complete survey has nothing lost, and one that lacks a part always shows it.
+  claim if succeeds {
+    is_complete == every response in result { not has_lost(response) }
+  }
+
+  // A complete survey repacks to its original characters.
+  claim if succeeds and is_complete {
+    if pack(edition, result) returns packed { packed == characters }
+  }
+
   var reader = Reader { rest: characters }, responses = List<Response>()
-  for section in edition.sections { responses.push(reader.read_response(section, responses)) }
+  for at, section in edition.sections {
+    invariant responses.size == at
+    invariant reader.has_run_out == any response in responses { has_lost(response) }
+    invariant if not reader.has_run_out {
+      characters == spell(edition.sections, responses) + reader.rest
+    }
+
+    responses.push(reader.read_response(section, responses))
+  }
 
   if is_complete and reader.has_run_out { fail Misfit.ends_early }
   if not reader.rest.is_empty() { fail Misfit.runs_on }
