@@ -29,9 +29,33 @@ fn branch_of_test(test: Test, answer: Answer) -> Branch {
   }
 }
 
+spec fn outcome_of(test: Test, responses: [Response], entry: [Answer]) -> Branch {
+  answer = match test.source {
+    :section(at) => if at < responses.size { responses[at].answer } else { return :unknown }
+    :member(at) => if at < entry.size { entry[at] } else { return :unknown }
+  }
+
+  if answer is :lost { return :unknown }
+  if answer is :answered(value) and test.accepted.has(value.code) { :asked } else { :skipped }
+}
+
+pub spec fn branch_rule(question: Question, responses: [Response], entry: [Answer]) -> Branch {
+  if any test in question.when { outcome_of(test, responses, entry) is :skipped } {
+    return :skipped
+  }
+
+  if every test in question.when { outcome_of(test, responses, entry) is :asked } {
+    :asked
+  } else {
+    :unknown
+  }
+}
+
 // Says whether a question was asked, given the earlier responses and its entry's earlier answers.
 // One failed test settles it, even if another's answer is lost.
 pub fn branch(question: Question, responses: [Response], entry: [Answer]) -> Branch {
+  claim result == branch_rule(question, responses, entry)
+
   var so_far = Branch.asked
   for test in question.when {
     match branch_of_test(test, answer_at(test.source, responses, entry)) {

@@ -8,6 +8,11 @@ pub spec fn digits_of(number: Int, count: Int) -> [u8] {
   digits_of(number.floor_div(36), count - 1) + [u8(if last < 10 { 48 + last } else { 55 + last })]
 }
 
+pub spec fn value_of(digits: [u8]) -> Int {
+  last = digits.last() else return 0
+  value_of(digits[..digits.size - 1]) * 36 + if last <= '9' { last - 48 } else { last - 55 }
+}
+
 // Returns how many digits this number needs.
 pub fn width(number: Size) -> Size {
   claim result >= 1
@@ -36,9 +41,12 @@ pub fn parse(digits: [u8], largest: Size) -> Size? {
     number <= largest and digits_of(number, digits.size) == digits
   }
 
+  claim if result is some(number) { number == value_of(digits) }
+
   var number = 0
   for at, character in digits {
     invariant 0 <= number <= largest and digits_of(number, at) == digits[..at]
+    invariant number == value_of(digits[..at])
 
     number = number * 36 + try digit_value(character)
     if number > largest { return none }

@@ -1,5 +1,7 @@
 // Walks an edition over a survey's packed characters.
-import ./answers { Answer, Branch, Response, branch, has_lost }
+part proofs/unpack
+
+import ./answers { Answer, Branch, Response, branch, branch_rule, has_lost }
 import ./base36
 import ./edition { Edition, Question, Section, Value }
 import ./pack { pack, spell, spell_answer, spell_entry, spell_response }
@@ -52,6 +54,8 @@ fn Reader.read_answer(edit self, question: Question) -> Answer {
 fn Reader.follow(edit self, question: Question, taken: Branch) -> Answer {
   claim if succeeds { @has_run_out == (old @has_run_out or result is :lost) }
   claim if succeeds and not @has_run_out { old @rest == spell_answer(question, result) + @rest }
+  claim if succeeds { reads_answer(question, taken, old @rest, result) }
+  claim if succeeds { @rest == after_answer(question, old @rest, result) }
 
   match taken {
     :asked => @read_answer(question)
@@ -63,11 +67,18 @@ fn Reader.follow(edit self, question: Question, taken: Branch) -> Answer {
 fn Reader.read_entry(edit self, members: [Question], responses: [Response]) -> List<Answer> {
   claim if succeeds { @has_run_out == (old @has_run_out or result.has(:lost)) }
   claim if succeeds and not @has_run_out { old @rest == spell_entry(members, result) + @rest }
+  claim if succeeds {
+    result.size == members.size and reads_entry(members, responses, old @rest, result)
+  }
+
+  claim if succeeds { @rest == after_entry(members, old @rest, result) }
 
   var entry = List<Answer>()
   for at, member in members {
     invariant entry.size == at and @has_run_out == (old @has_run_out or entry.has(:lost))
     invariant if not @has_run_out { old @rest == spell_entry(members, entry) + @rest }
+    invariant reads_entry(members, responses, old @rest, entry)
+    invariant @rest == after_entry(members, old @rest, entry)
 
     entry.push(@follow(member, branch(member, responses, entry)))
   }
@@ -81,10 +92,17 @@ fn Reader.read_response(edit self, section: Section, responses: [Response]) -> R
     old @rest == spell_response(section, result.answer, result.entries) + @rest
   }
 
+  claim if succeeds { reads_response(section, responses, old @rest, result) }
+  claim if succeeds { @rest == after_response(section, old @rest, result) }
+
   answer = @follow(section.question, branch(section.question, responses, []))
   var entries = List<List<Answer>>()
   if section.question.kind is :group and answer is :answered(count) {
-    for _ in 0..count.code {
+    spec after_count = @rest
+    for at in 0..count.code {
+      invariant entries.size == at
+        and reads_entries(section.members, responses, after_count, entries)
+      invariant @rest == after_entries(section.members, after_count, entries)
       invariant @has_run_out == (old @has_run_out or any entry in entries { entry.has(:lost) })
       invariant if not @has_run_out {
         old @rest == spell_response(section, answer, entries) + @rest
@@ -100,6 +118,9 @@ fn Reader.read_response(edit self, section: Section, responses: [Response]) -> R
 // Returns a response for each section. If the survey isn't complete, `characters` has to be just
 // those that come before its first missing part.
 pub fn unpack(edition: Edition, characters: [u8], is_complete: Bool) -> List<Response> {
+  claim if succeeds { result.size == edition.sections.size }
+  claim if succeeds { reads_responses(edition.sections, characters, result) }
+
   // A complete survey has nothing lost, and one that lacks a part always shows it.
   claim if succeeds {
     is_complete == every response in result { not has_lost(response) }
@@ -112,7 +133,8 @@ pub fn unpack(edition: Edition, characters: [u8], is_complete: Bool) -> List<Res
 
   var reader = Reader { rest: characters }, responses = List<Response>()
   for at, section in edition.sections {
-    invariant responses.size == at
+    invariant responses.size == at and reads_responses(edition.sections, characters, responses)
+    invariant reader.rest == after_responses(edition.sections, characters, responses)
     invariant reader.has_run_out == any response in responses { has_lost(response) }
     invariant if not reader.has_run_out {
       characters == spell(edition.sections, responses) + reader.rest
@@ -125,4 +147,37 @@ pub fn unpack(edition: Edition, characters: [u8], is_complete: Bool) -> List<Res
   if not reader.rest.is_empty() { fail Misfit.runs_on }
   if not is_complete and not reader.has_run_out { fail Misfit.runs_on }
   responses
+}
+
+spec fn agrees(shown: Answer, truth: Answer) -> Bool { shown is :lost or shown == truth }
+
+spec fn entry_agrees(shown: [Answer], truth: [Answer]) -> Bool {
+  shown.size == truth.size and every at, answer in shown { agrees(answer, truth[at]) }
+}
+
+spec fn response_agrees(shown: Response, truth: Response) -> Bool {
+  if shown.answer is :lost { return shown.entries.is_empty() }
+  shown.answer == truth.answer
+    and shown.entries.size == truth.entries.size
+    and every at, entry in shown.entries { entry_agrees(entry, truth.entries[at]) }
+}
+
+spec fn survey_agrees(shown: [Response], truth: [Response]) -> Bool {
+  shown.size == truth.size and every at, response in shown { response_agrees(response, truth[at]) }
+}
+
+// Whatever the missing parts turn out to hold, each answer, refusal and skip that was shown without
+// them is just what the whole survey says.
+pub proof fn nothing_is_guessed(edition: Edition, start: [u8], whole: [u8]) {
+  require start.is_prefix_of(whole)
+
+  claim if unpack(edition, start, false) returns shown {
+    if unpack(edition, whole, true) returns truth { survey_agrees(shown, truth) }
+  }
+
+  if unpack(edition, start, false) returns shown {
+    if unpack(edition, whole, true) returns truth {
+      responses_are_not_guessed(edition.sections, start, whole, shown, truth)
+    }
+  }
 }
