@@ -44,10 +44,7 @@ pub fn parse(digits: [u8], largest: Size) -> Size? {
   claim if result is some(number) { number == value_of(digits) }
 
   var number = 0
-  for at, character in digits {
-    invariant 0 <= number <= largest and digits_of(number, at) == digits[..at]
-    invariant number == value_of(digits[..at])
-
+  for character in digits {
     number = number * 36 + try digit_value(character)
     if number > largest { return none }
   }

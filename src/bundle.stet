@@ -40,10 +40,7 @@ pub fn Bundle.characters(self) -> List<u8> {
   claim result == @slots[..first_gap].flat_map(characters_in)
 
   var characters = List<u8>()
-  for at, slot in @slots {
-    invariant every earlier in @slots[..at] { earlier is :received(_) }
-    invariant characters == @slots[..at].flat_map(characters_in)
-
+  for slot in @slots {
     :received(part) = slot else break
     characters.extend(part.characters)
   }

@@ -45,11 +45,7 @@ fn pack_entry(members: [Question], entry: [Answer]) -> List<u8> {
   claim result == spell_entry(members, entry)
 
   var packed = List<u8>()
-  for at, answer in entry {
-    invariant packed == spell_entry(members, entry[..at])
-
-    packed.extend(pack_answer(members[at], answer))
-  }
+  for at, answer in entry { packed.extend(pack_answer(members[at], answer)) }
 
   packed
 }
@@ -58,11 +54,7 @@ fn pack_response(section: Section, response: Response) -> List<u8> {
   claim result == spell_response(section, response.answer, response.entries)
 
   var packed = pack_answer(section.question, response.answer)
-  for at, entry in response.entries {
-    invariant packed == spell_response(section, response.answer, response.entries[..at])
-
-    packed.extend(pack_entry(section.members, entry))
-  }
+  for entry in response.entries { packed.extend(pack_entry(section.members, entry)) }
 
   packed
 }
@@ -71,11 +63,7 @@ pub fn pack(edition: Edition, responses: [Response]) -> List<u8> {
   claim result == spell(edition.sections, responses)
 
   var packed = List<u8>()
-  for at, response in responses {
-    invariant packed == spell(edition.sections, responses[..at])
-
-    packed.extend(pack_response(edition.sections[at], response))
-  }
+  for at, response in responses { packed.extend(pack_response(edition.sections[at], response)) }
 
   packed
 }

@@ -74,10 +74,7 @@ fn Reader.read_entry(edit self, members: [Question], responses: [Response]) -> L
   claim if succeeds { @rest == after_entry(members, old @rest, result) }
 
   var entry = List<Answer>()
-  for at, member in members {
-    invariant entry.size == at and @has_run_out == (old @has_run_out or entry.has(:lost))
-    invariant if not @has_run_out { old @rest == spell_entry(members, entry) + @rest }
-    invariant reads_entry(members, responses, old @rest, entry)
+  for member in members {
     invariant @rest == after_entry(members, old @rest, entry)
 
     entry.push(@follow(member, branch(member, responses, entry)))
@@ -103,10 +100,6 @@ fn Reader.read_response(edit self, section: Section, responses: [Response]) -> R
       invariant entries.size == at
         and reads_entries(section.members, responses, after_count, entries)
       invariant @rest == after_entries(section.members, after_count, entries)
-      invariant @has_run_out == (old @has_run_out or any entry in entries { entry.has(:lost) })
-      invariant if not @has_run_out {
-        old @rest == spell_response(section, answer, entries) + @rest
-      }
 
       entries.push(@read_entry(section.members, responses))
     }

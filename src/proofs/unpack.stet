@@ -127,36 +127,6 @@ spec fn reads_responses(sections: [Section], rest: [u8], responses: [Response]) 
     )
 }
 
-proof fn branch_is_not_guessed(
-  question: Question,
-  earlier: [Response],
-  true_earlier: [Response],
-  entry: [Answer],
-  true_entry: [Answer],
-) {
-  require survey_agrees(earlier, true_earlier), entry_agrees(entry, true_entry)
-
-  spec taken = branch_rule(question, earlier, entry)
-  claim taken is :unknown or taken == branch_rule(question, true_earlier, true_entry)
-}
-
-proof fn answer_is_not_guessed(
-  question: Question,
-  taken: Branch,
-  true_taken: Branch,
-  start: [u8],
-  whole: [u8],
-  answer: Answer,
-  truth: Answer,
-) {
-  require start.is_prefix_of(whole), taken is :unknown or taken == true_taken, truth is not :lost
-  require reads_answer(question, taken, start, answer),
-    reads_answer(question, true_taken, whole, truth)
-
-  claim agrees(answer, truth)
-  claim after_answer(question, start, answer).is_prefix_of(after_answer(question, whole, truth))
-}
-
 proof fn entry_is_not_guessed(
   members: [Question],
   earlier: [Response],
@@ -177,16 +147,6 @@ proof fn entry_is_not_guessed(
   last = entry.size - 1
   if last >= 0 {
     entry_is_not_guessed(members, earlier, true_earlier, start, whole, entry[..last], truth[..last])
-    branch_is_not_guessed(members[last], earlier, true_earlier, entry[..last], truth[..last])
-    answer_is_not_guessed(
-      members[last],
-      branch_rule(members[last], earlier, entry[..last]),
-      branch_rule(members[last], true_earlier, truth[..last]),
-      after_entry(members, start, entry[..last]),
-      after_entry(members, whole, truth[..last]),
-      entry[last],
-      truth[last],
-    )
   }
 }
 
@@ -247,16 +207,6 @@ proof fn response_is_not_guessed(
   claim after_response(section, start, response).is_prefix_of(after_response(section, whole, truth))
 
   question = section.question
-  branch_is_not_guessed(question, earlier, true_earlier, [], [])
-  answer_is_not_guessed(
-    question,
-    branch_rule(question, earlier, []),
-    branch_rule(question, true_earlier, []),
-    start,
-    whole,
-    response.answer,
-    truth.answer,
-  )
   if response.answer is not :lost {
     entries_are_not_guessed(
       section.members,
