@@ -126,7 +126,7 @@ fn main() -> u8 {
     return 2
   }
 
-  io.write_stdout(outcome.output) catch e {
+  io.with_stdout(add => add(outcome.output)) catch e {
     return io.report(3, "wellsurvey: output was lost: {e}")
   }
 

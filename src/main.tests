@@ -1,5 +1,5 @@
 // These tests run the real main on a simulated machine, mostly on the inbox in example/.
-import server/scenarios { CommandResult, run_command, write_file }
+import server/scenarios { CommandResult, run_command, start_command, write_file }
 import ./message
 import ./old_unpacker { OldUnpacker }
 import ./samples
@@ -212,5 +212,13 @@ test "compare exits with 1 unless every complete survey is read the same" with s
     write_inbox("unknown.csv", [(3, "0100010000")])
     unknown = run_command("compare -e editions unknown.csv")
     expect unknown.exit_code == 1 and unknown.stderr.contains("there's no file for its edition")
+  })
+}
+
+test "a reader that goes away ends the command with 141" with scenarios {
+  with_tool(() => {
+    process = start_command("table -e editions inbox.csv")
+    process.close_output()
+    expect process.wait_for_exit(1m) == 141
   })
 }
