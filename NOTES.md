@@ -3,6 +3,7 @@
 ## Open questions
 - The spec gives no message format, questionnaire or inbox layout, so this project made them up. Real ones may differ.
 - Should a corrected survey replace the first one? Nothing in a message says that it's a correction, so for now both are counted.
+- Should a partial survey's answers count in the rates? They do, so a rate near the end of the questionnaire may rest on fewer surveys. Its `lost` column says how many fewer.
 
 ## Rules that must always hold
 1. A question that was skipped, one that was refused and one whose answer was lost are never shown or counted as each other, or as an answer.
@@ -12,3 +13,16 @@
 5. A survey is read only with the edition that it names, and only from its own parts.
 6. Every part that a survey still needs is on the list to request again.
 7. If the old unpacker reads a complete survey differently, the comparison tells me.
+
+## Other rules
+- Parts belong together if their sender, edition, survey code and count of parts are the same. Senders are compared as the gateway spells them, so +254 7… and 07… are two people.
+- A message that arrives twice counts once. So does a whole survey that one sender sends twice.
+- Spaces around a sender or a message are dropped.
+- A message that fails its check gives no answers, and a good copy replaces it whenever that arrives. A survey known only from damaged messages is in `resend` alone. One of which nothing arrived can't be listed.
+- If two copies of a part pass their checks and differ, that part is in conflict. If all the parts arrive but don't give the survey's code, they all are. A conflict counts as a gap, and lasts until someone removes the wrong message from the inbox.
+- After a gap, a question that the earlier answers rule out is still skipped. An answer that the gap cuts in two is lost whole.
+- A group whose size is refused, skipped or lost has no entries, so its questions add no rows and no counts.
+- A survey that doesn't fit its edition, or whose edition has no file, is left out of the table and the rates whole.
+- Rates pool the editions in which a question has the same name and the same options in the same order. Others get rows of their own. A percent rounds a half up, and is blank if nobody answered.
+- An edition is refused if it has an unknown field, a repeated name or option, or a test that no answer could pass. Only the files whose names end in .json, and don't begin with a dot, are read.
+- A cell that a spreadsheet could run as a formula is written with a `'` before it.
