@@ -1,5 +1,5 @@
 // What's known of a survey's answers, and which questions those answers lead to.
-import ./edition { Edition, Question, Source, Test, Value }
+import ./edition { Edition, Question, Source, Test, Value, passes }
 
 // `lost` also covers a question that may have been skipped, if the answer that decides is lost.
 pub type Answer = answered(Value) | refused | skipped | lost
@@ -36,7 +36,7 @@ spec fn outcome_of(test: Test, responses: [Response], entry: [Answer]) -> Branch
   }
 
   if answer is :lost { return :unknown }
-  if answer is :answered(value) and test.accepted.has(value.code) { :asked } else { :skipped }
+  if answer is :answered(value) and passes(value.code, test.accepted) { :asked } else { :skipped }
 }
 
 pub spec fn branch_rule(question: Question, responses: [Response], entry: [Answer]) -> Branch {

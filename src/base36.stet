@@ -13,12 +13,21 @@ pub spec fn value_of(digits: [u8]) -> Int {
   value_of(digits[..digits.size - 1]) * 36 + if last <= '9' { last - 48 } else { last - 55 }
 }
 
-// Returns how many digits this number needs.
+// The fewest digits that can hold this number.
+pub spec fn digits_needed(number: Int) -> Int {
+  claim result >= 1 and number < 36.power(result)
+  claim result == 1 or 36.power(result - 1) <= number
+
+  if number < 36 { 1 } else { digits_needed(number / 36) + 1 }
+}
+
 pub fn width(number: Size) -> Size {
-  claim result >= 1
+  claim result == digits_needed(number)
 
   var digits = 1, left = number
   while left >= 36 {
+    invariant digits + digits_needed(left) == digits_needed(number) + 1
+
     left /= 36
     digits += 1
   }

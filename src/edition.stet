@@ -15,7 +15,17 @@ pub type Source = section(Size) | member(Size)
 pub type Accepted = one_of(List<Code>) | between(low: Int, high: Int)
 pub data Test { source: Source, accepted: Accepted }
 
+// Claims use this and not `has`, so that a slip in the code can't change what they say.
+pub spec fn passes(code: Int, accepted: Accepted) -> Bool {
+  match accepted {
+    :one_of(codes) => any each in codes { each == code }
+    :between(low, high) => not (code < low or code > high)
+  }
+}
+
 pub fn Accepted.has(self, code: Code) -> Bool {
+  claim result == passes(code, self)
+
   match self {
     :one_of(codes) => codes.has(code)
     :between(low, high) => low <= code <= high
@@ -37,8 +47,14 @@ pub fn Edition.questions(self) -> List<Question> {
 // What the monitor answered. `text` is empty except for a text question, whose code is its length.
 pub data Value { code: Code, text: List<u8> = [] }
 
-// Returns how many digits each of this question's codes is written in.
-pub fn Question.width(self) -> Size { base36.width(@largest_code) }
+// Each of a question's codes is written in as many digits as its largest one needs.
+pub spec fn code_width(question: Question) -> Int { base36.digits_needed(question.largest_code) }
+
+pub fn Question.width(self) -> Size {
+  claim result == code_width(self)
+
+  base36.width(@largest_code)
+}
 
 const first_day = time.Date.of(2020, 1, 1) else panic("that's a date")
 

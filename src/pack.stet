@@ -1,12 +1,12 @@
 // Packs answers back into characters, to show that decoding left nothing out.
 import ./answers { Answer, Response }
 import ./base36
-import ./edition { Edition, Question, Section }
+import ./edition { Edition, Question, Section, code_width }
 
 // These four say what the packed characters are, as FORMAT.md does.
 pub spec fn spell_answer(question: Question, answer: Answer) -> [u8] {
   match answer {
-    :answered(value) => base36.digits_of(value.code, question.width()) + value.text
+    :answered(value) => base36.digits_of(value.code, code_width(question)) + value.text
     :refused => ['*']
     :skipped | :lost => []
   }

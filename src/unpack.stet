@@ -3,7 +3,7 @@ part proofs/unpack
 
 import ./answers { Answer, Branch, Response, branch, branch_rule, has_lost }
 import ./base36
-import ./edition { Edition, Question, Section, Value }
+import ./edition { Edition, Question, Section, Value, code_width }
 import ./pack { pack, spell, spell_answer, spell_entry, spell_response }
 
 // The ways in which characters can fail to be a survey of an edition.

@@ -5,14 +5,14 @@
 part of unpack
 
 spec fn is_cut_short(question: Question, rest: [u8]) -> Bool {
-  width = question.width()
+  width = code_width(question)
   if rest.first() == '*' { return false }
   rest.size < width
     or (question.kind is :text and rest.size < width + base36.value_of(rest[..width]))
 }
 
 spec fn reads_value(question: Question, rest: [u8], value: Value) -> Bool {
-  width = question.width()
+  width = code_width(question)
   end = if question.kind is :text { width + value.code } else { width }
   end <= rest.size
     and rest.first() != '*'
@@ -31,7 +31,7 @@ spec fn reads_answer(question: Question, taken: Branch, rest: [u8], answer: Answ
 
 spec fn after_answer(question: Question, rest: [u8], answer: Answer) -> [u8] {
   match answer {
-    :answered(value) => rest[min(question.width() + value.text.size, rest.size)..]
+    :answered(value) => rest[min(code_width(question) + value.text.size, rest.size)..]
     :refused => rest[min(1, rest.size)..]
     :skipped => rest
     :lost => []
