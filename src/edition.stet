@@ -37,11 +37,56 @@ pub data Question { name: Text, kind: Kind, largest_code: Code, when: List<Test>
 // A question outside any group. If it is a group, its `members` are asked for each entry.
 pub data Section { question: Question, members: List<Question> = [] }
 
-// `json` is the file that it was read from, which the old unpacker reads for itself.
-pub data Edition { number: Number, sections: List<Section>, json: Text }
+// True if each of the question's tests names one of so many earlier sections or members.
+pub spec fn looks_back(question: Question, section_count: Int, member_count: Int) -> Bool {
+  every test in question.when {
+    match test.source {
+      :section(at) => at < section_count
+      :member(at) => at < member_count
+    }
+  }
+}
 
-pub fn Edition.questions(self) -> List<Question> {
-  @sections.flat_map(section => [section.question] + section.members)
+pub spec fn section_looks_back(section: Section, section_count: Int) -> Bool {
+  looks_back(section.question, section_count, 0)
+    and every at, member in section.members { looks_back(member, section_count, at) }
+}
+
+pub spec fn is_walkable(sections: [Section]) -> Bool {
+  every at, section in sections { section_looks_back(section, at) }
+}
+
+pub spec fn questions_in(sections: [Section]) -> [Question] {
+  sections.flat_map(section => [section.question] + section.members)
+}
+
+pub spec fn have_distinct_names(questions: [Question]) -> Bool {
+  every i, question in questions {
+    every j in 0..i { questions[j].name != question.name }
+  }
+}
+
+// `json` is the file that it was read from, which the old unpacker reads for itself.
+pub type Edition {
+  pub readonly number: Number,
+  pub readonly sections: List<Section>,
+  pub readonly json: Text,
+}
+  claim is_walkable(@sections)
+  claim have_distinct_names(questions_in(@sections))
+
+pub fn Edition.new(number: Number, take sections: List<Section>, json: Str) -> Edition {
+  proved require is_walkable(sections), have_distinct_names(questions_in(sections))
+
+  claim result.number == number and result.sections == sections and result.json == json
+
+  Edition { number, sections, json }
+}
+
+pub fn list_questions(sections: [Section]) -> List<Question> {
+  claim result == questions_in(sections)
+
+  sections.flat_map(section => [section.question] + section.members)
 }
 
 // What the monitor answered. `text` is empty except for a text question, whose code is its length.

@@ -1,6 +1,11 @@
 // Reads an edition's JSON file, and refuses one that couldn't be walked in just one way.
+part proofs/edition_file
+
 import json { Json }
-import ./edition { Accepted, Bound, Code, Edition, Kind, Question, Section, Source, Test }
+import ./edition {
+  Accepted, Bound, Code, Edition, Kind, Question, Section, Source, Test, have_distinct_names,
+  looks_back, passes,
+}
 
 type Name = Text where not it.is_empty(), "can't be empty"
 
@@ -42,6 +47,10 @@ const last_day_code = 36 * 36 * 36 - 1
 data Scope { sections: [Section], members: [Question] = [] }
 
 fn Scope.find(self, name: Str) -> (Source, Question)? {
+  claim if result is some((source, question)) {
+    @question_at(source) == question and question.name == name
+  }
+
   if @members.find_where(member => member.name == name) is some(at) {
     return (:member(at), @members[at])
   }
@@ -51,6 +60,10 @@ fn Scope.find(self, name: Str) -> (Source, Question)? {
 }
 
 fn accepted_range(test: FileTest, min: Bound, largest_code: Code) -> Accepted? {
+  claim if result is some(accepted) {
+    every code in 0..=largest_code { passes(code, accepted) == is_within(min + code, test) }
+  }
+
   if test.options is not none or (test.at_least is none and test.at_most is none) { return none }
   low = (test.at_least else min) - min
   high = (test.at_most else (min + largest_code)) - min
@@ -59,15 +72,27 @@ fn accepted_range(test: FileTest, min: Bound, largest_code: Code) -> Accepted? {
 }
 
 fn accepted_options(test: FileTest, options: [Text]) -> Accepted? {
+  claim if result is some(accepted) {
+    test.options is some(named) and every code in 0..=Int.max_value() {
+      passes(code, accepted) == (code < options.size and named.has(options[code]))
+    }
+  }
+
   named = try test.options
   if named.is_empty() or test.at_least is not none or test.at_most is not none { return none }
+  if not named.all(option => options.has(option)) { return none }
   var codes = List<Code>()
-  for option in named { codes.push(try options.find(option)) }
+  for code, option in options {
+    if named.has(option) { codes.push(code) }
+  }
+
   :one_of(codes)
 }
 
 // Returns none if the test doesn't suit the question, or if no answer could pass it.
 fn accepted_codes(test: FileTest, question: Question) -> Accepted? {
+  claim if result is some(accepted) { accepts_the_same(accepted, test, question) }
+
   match question.kind {
     :choice(options) => accepted_options(test, options)
     :number(min) => accepted_range(test, min, question.largest_code)
@@ -77,6 +102,12 @@ fn accepted_codes(test: FileTest, question: Question) -> Accepted? {
 }
 
 fn Scope.question(self, name: Str, tests: [FileTest], kind: Kind, largest_code: Code) -> Question {
+  claim if succeeds {
+    result.name == name and result.kind == kind and result.largest_code == largest_code
+  }
+
+  claim if succeeds { @means_tests(tests, result.when) }
+
   var when = List<Test>()
   for test in tests {
     (source, earlier) = @find(test.question)
@@ -90,6 +121,9 @@ fn Scope.question(self, name: Str, tests: [FileTest], kind: Kind, largest_code: 
 }
 
 fn Scope.read(self, written: FileQuestion) -> Question {
+  claim if succeeds { @means_question(written, result) }
+  claim if succeeds { looks_back(result, @sections.size, @members.size) }
+
   match written {
     :choice(FileChoice { name, when, options }) => {
       if options.is_empty() { fail invalid(name, "it has no options") }
@@ -107,6 +141,11 @@ fn Scope.read(self, written: FileQuestion) -> Question {
 }
 
 fn read_members(group: FileGroup, sections: [Section]) -> List<Question> {
+  claim if succeeds { means_members(group.questions, sections, result) }
+  claim if succeeds {
+    every at, member in result { looks_back(member, sections.size, at) }
+  }
+
   if group.questions.is_empty() { fail invalid(group.name, "it has no questions") }
   var members = List<Question>()
   for written in group.questions {
@@ -118,25 +157,51 @@ fn read_members(group: FileGroup, sections: [Section]) -> List<Question> {
 }
 
 fn check_names(questions: [Question]) {
+  claim succeeds == have_distinct_names(questions)
+
   var names = Set<Text>()
-  for question in questions {
+  for at, question in questions {
+    invariant every name in names {
+      any earlier in questions[..at] { earlier.name == name }
+    }
+
     if names.has(question.name) { fail invalid(question.name, "two questions have this name") }
     names.add(question.name)
   }
 }
 
-pub fn parse(text: Str) -> Edition {
-  file = json.decode_strict<File>(text) catch e { fail Invalid { message: "{e}" } }
+fn read_section(written: FileQuestion, earlier: [Section]) -> Section {
+  claim if succeeds { means_section(written, earlier, result) }
+  claim if succeeds { edition.section_looks_back(result, earlier.size) }
+
+  question = Scope { sections: earlier }.read(written)
+  members = if written is :group(group) { read_members(group, earlier) } else { [] }
+  Section { question, members }
+}
+
+fn read_file(file: File, text: Str) -> Edition {
+  // The edition has the file's questions, with their codes, and each test passes on just the
+  // answers that the file says.
+  claim if succeeds {
+    result.number == file.edition and result.sections.size == file.questions.size
+  }
+
+  claim if succeeds {
+    every at, section in result.sections {
+      means_section(file.questions[at], result.sections[..at], section)
+    }
+  }
+
   if file.questions.is_empty() { fail Invalid { message: "it has no questions" } }
 
   var sections = List<Section>()
-  for written in file.questions {
-    question = Scope { sections }.read(written)
-    members = if written is :group(group) { read_members(group, sections) } else { [] }
-    sections.push(Section { question, members })
-  }
+  for written in file.questions { sections.push(read_section(written, sections)) }
 
-  parsed = Edition { number: file.edition, sections, json: text }
-  check_names(parsed.questions())
-  parsed
+  check_names(edition.list_questions(sections))
+  Edition(file.edition, sections, text)
+}
+
+pub fn parse(text: Str) -> Edition {
+  file = json.decode_strict<File>(text) catch e { fail Invalid { message: "{e}" } }
+  read_file(file, text)
 }

@@ -11,6 +11,18 @@ test "tests are turned into positions and codes" {
   expect sections[6].members[3].when == [Test { source: :section(3), accepted: :one_of([2]) }]
 }
 
+test "a range is about the answers, whatever their codes are" {
+  sections = parse(`
+    {"edition": 1, "questions": [
+      {"name": "heat", "type": "number", "min": -2, "max": 40},
+      {"name": "ice", "type": "date", "when": [{"question": "heat", "at_least": -1, "at_most": 1}]}
+    ]}
+    `).sections
+  code = each(0..=42)
+  expect sections[1].question.when[0].accepted.has(code)
+    == ["-1", "0", "1"].has(sections[0].question.describe(Value { code }))
+}
+
 test "a value is described as people write it" {
   sections = samples.first().sections
   expect sections[0].question.describe(Value { code: 36 }) == "37"

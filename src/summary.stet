@@ -22,7 +22,7 @@ fn topics_of(surveys: [Survey]) -> Map<Text, List<Topic>> {
   var topics = Map<Text, List<Topic>>()
   for number in Set.of(surveys.map(each => each.edition.number)).keys().sorted() {
     user = surveys.first_where(each => each.edition.number == number) else panic("it's in use")
-    for question in user.edition.questions() {
+    for question in edition.list_questions(user.edition.sections) {
       add_question(edit topics.get_or_insert(question.name, []), question, number)
     }
   }
