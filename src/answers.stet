@@ -1,5 +1,5 @@
 // What's known of a survey's answers, and which questions those answers lead to.
-import ./edition { Edition, Question, Source, Test, Value, passes }
+import ./edition { Edition, Question, Section, Source, Test, Value, allows, passes }
 
 // `lost` also covers a question that may have been skipped, if the answer that decides is lost.
 pub type Answer = answered(Value) | refused | skipped | lost
@@ -10,6 +10,30 @@ pub data Response { answer: Answer, entries: List<List<Answer>> = [] }
 
 pub spec fn has_lost(response: Response) -> Bool {
   response.answer is :lost or any entry in response.entries { entry.has(:lost) }
+}
+
+pub spec fn answer_fits(question: Question, answer: Answer) -> Bool {
+  if answer is :answered(value) { allows(question, value) } else { true }
+}
+
+pub spec fn entry_fits(members: [Question], entry: [Answer]) -> Bool {
+  entry.size == members.size and every at, answer in entry { answer_fits(members[at], answer) }
+}
+
+pub spec fn entry_count(question: Question, answer: Answer) -> Int {
+  if question.kind is :group and answer is :answered(count) { count.code } else { 0 }
+}
+
+pub spec fn response_fits(section: Section, response: Response) -> Bool {
+  answer_fits(section.question, response.answer)
+    and response.entries.size == entry_count(section.question, response.answer)
+    and every entry in response.entries { entry_fits(section.members, entry) }
+}
+
+// True if there's one answer for each question, in each entry too, and the question allows it.
+pub spec fn fits(sections: [Section], responses: [Response]) -> Bool {
+  responses.size == sections.size
+    and every at, response in responses { response_fits(sections[at], response) }
 }
 
 pub type Branch = asked | skipped | unknown

@@ -71,8 +71,13 @@ fn digit(value: Int) -> u8 {
 pub fn format(number: Size, count: Size) -> List<u8> {
   claim result == digits_of(number, count)
 
-  if count == 0 { return [] }
-  var digits = format(number / 36, count - 1)
-  digits.push(digit(number % 36))
+  var digits = List.filled(count, u8('0')), left = number
+  for at in reverse 0..count {
+    invariant digits_of(left, at) + digits[at..] == digits_of(number, count)
+
+    digits[at] = digit(left % 36)
+    left /= 36
+  }
+
   digits
 }

@@ -92,6 +92,17 @@ pub fn list_questions(sections: [Section]) -> List<Question> {
 // What the monitor answered. `text` is empty except for a text question, whose code is its length.
 pub data Value { code: Code, text: List<u8> = [] }
 
+pub spec fn is_text_character(c: u8) -> Bool {
+  c is 'A'..='Z' | 'a'..='z' | '0'..='9' | ' ' | '.' | ',' | '-' | '\'' | '/' | '(' | ')' | '?'
+    | '!' | ':' | '+'
+}
+
+pub spec fn allows(question: Question, value: Value) -> Bool {
+  value.code <= question.largest_code
+    and value.text.size == (if question.kind is :text { value.code } else { 0 })
+    and every c in value.text { is_text_character(c) }
+}
+
 // Each of a question's codes is written in as many digits as its largest one needs.
 pub spec fn code_width(question: Question) -> Int { base36.digits_needed(question.largest_code) }
 

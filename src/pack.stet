@@ -1,5 +1,5 @@
 // Packs answers back into characters, to show that decoding left nothing out.
-import ./answers { Answer, Response }
+import ./answers { Answer, Response, fits }
 import ./base36
 import ./edition { Edition, Question, Section, code_width }
 
@@ -60,7 +60,11 @@ fn pack_response(section: Section, response: Response) -> List<u8> {
 }
 
 pub fn pack(edition: Edition, responses: [Response]) -> List<u8> {
+  proved require fits(edition.sections, responses)
+
   claim result == spell(edition.sections, responses)
+  claim never panics
+  claim terminates
 
   var packed = List<u8>()
   for at, response in responses { packed.extend(pack_response(edition.sections[at], response)) }

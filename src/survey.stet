@@ -1,10 +1,16 @@
 // Decodes a joined survey with the edition that it names.
-import ./answers { Cell, Response }
+import ./answers { Cell, Response, fits }
 import ./bundle { Bundle, SurveyId }
 import ./edition { Edition }
 import ./unpack { unpack }
 
-pub data Survey { id: SurveyId, edition: read Edition, responses: List<Response> }
+pub type Survey {
+  pub readonly id: SurveyId,
+  pub readonly edition: read Edition,
+  pub readonly responses: List<Response>,
+}
+  claim @edition.number == @id.label.edition
+  claim fits(@edition.sections, @responses)
 
 pub data NoSuchEdition {}
 

@@ -1,10 +1,13 @@
 // Walks an edition over a survey's packed characters.
 part proofs/unpack
 
-import ./answers { Answer, Branch, Response, branch, branch_rule, has_lost }
+import ./answers {
+  Answer, Branch, Response, answer_fits, branch, branch_rule, entry_count, entry_fits, fits,
+  has_lost, response_fits,
+}
 import ./base36
 import ./edition { Edition, Question, Section, Value, code_width }
-import ./pack { pack, spell, spell_answer, spell_entry, spell_response }
+import ./pack { spell, spell_answer, spell_entry, spell_response }
 
 // The ways in which characters can fail to be a survey of an edition.
 pub type Misfit = bad_answer(question: Text) | ends_early | runs_on
@@ -54,7 +57,10 @@ fn Reader.read_answer(edit self, question: Question) -> Answer {
 fn Reader.follow(edit self, question: Question, taken: Branch) -> Answer {
   claim if succeeds { @has_run_out == (old @has_run_out or result is :lost) }
   claim if succeeds and not @has_run_out { old @rest == spell_answer(question, result) + @rest }
-  claim if succeeds { reads_answer(question, taken, old @rest, result) }
+  claim if succeeds {
+    answer_fits(question, result) and reads_answer(question, taken, old @rest, result)
+  }
+
   claim if succeeds { @rest == after_answer(question, old @rest, result) }
 
   match taken {
@@ -68,7 +74,7 @@ fn Reader.read_entry(edit self, members: [Question], responses: [Response]) -> L
   claim if succeeds { @has_run_out == (old @has_run_out or result.has(:lost)) }
   claim if succeeds and not @has_run_out { old @rest == spell_entry(members, result) + @rest }
   claim if succeeds {
-    result.size == members.size and reads_entry(members, responses, old @rest, result)
+    entry_fits(members, result) and reads_entry(members, responses, old @rest, result)
   }
 
   claim if succeeds { @rest == after_entry(members, old @rest, result) }
@@ -89,7 +95,10 @@ fn Reader.read_response(edit self, section: Section, responses: [Response]) -> R
     old @rest == spell_response(section, result.answer, result.entries) + @rest
   }
 
-  claim if succeeds { reads_response(section, responses, old @rest, result) }
+  claim if succeeds {
+    response_fits(section, result) and reads_response(section, responses, old @rest, result)
+  }
+
   claim if succeeds { @rest == after_response(section, old @rest, result) }
 
   answer = @follow(section.question, branch(section.question, responses, []))
@@ -111,7 +120,7 @@ fn Reader.read_response(edit self, section: Section, responses: [Response]) -> R
 // Returns a response for each section. If the survey isn't complete, `characters` has to be just
 // those that come before its first missing part.
 pub fn unpack(edition: Edition, characters: [u8], is_complete: Bool) -> List<Response> {
-  claim if succeeds { result.size == edition.sections.size }
+  claim if succeeds { fits(edition.sections, result) }
   claim if succeeds { reads_responses(edition.sections, characters, result) }
 
   // A complete survey has nothing lost, and one that lacks a part always shows it.
@@ -119,10 +128,9 @@ pub fn unpack(edition: Edition, characters: [u8], is_complete: Bool) -> List<Res
     is_complete == every response in result { not has_lost(response) }
   }
 
-  // A complete survey repacks to its original characters.
-  claim if succeeds and is_complete {
-    if pack(edition, result) returns packed { packed == characters }
-  }
+  // A complete survey repacks to its original characters, since `pack` is proved to return this
+  // spelling of any responses that fit.
+  claim if succeeds and is_complete { spell(edition.sections, result) == characters }
 
   var reader = Reader { rest: characters }, responses = List<Response>()
   for at, section in edition.sections {

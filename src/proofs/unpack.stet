@@ -87,14 +87,8 @@ spec fn reads_response(
   response: Response,
 ) -> Bool {
   question = section.question
-  entry_count = if question.kind is :group and response.answer is :answered(count) {
-    count.code
-  } else {
-    0
-  }
-
   reads_answer(question, branch_rule(question, earlier, []), rest, response.answer)
-    and response.entries.size == entry_count
+    and response.entries.size == entry_count(question, response.answer)
     and reads_entries(
       section.members,
       earlier,
