@@ -75,6 +75,39 @@ pub spec fn branch_rule(question: Question, responses: [Response], entry: [Answe
   }
 }
 
+pub spec fn is_as_asked(taken: Branch, answer: Answer) -> Bool {
+  match answer {
+    :answered(_) | :refused => taken is :asked
+    :skipped => taken is :skipped
+    :lost => false
+  }
+}
+
+pub spec fn entry_is_filled_in(members: [Question], earlier: [Response], entry: [Answer]) -> Bool {
+  entry.size <= members.size and every at, answer in entry {
+    answer_fits(members[at], answer)
+      and is_as_asked(branch_rule(members[at], earlier, entry[..at]), answer)
+  }
+}
+
+pub spec fn response_is_filled_in(
+  section: Section,
+  earlier: [Response],
+  response: Response,
+) -> Bool {
+  response_fits(section, response)
+    and is_as_asked(branch_rule(section.question, earlier, []), response.answer)
+    and every entry in response.entries { entry_is_filled_in(section.members, earlier, entry) }
+}
+
+// A valid survey, as a monitor fills it in: each question that the earlier answers lead to is
+// answered or refused, and the others are skipped.
+pub spec fn is_filled_in(sections: [Section], responses: [Response]) -> Bool {
+  responses.size == sections.size and every at, response in responses {
+    response_is_filled_in(sections[at], responses[..at], response)
+  }
+}
+
 // Says whether a question was asked, given the earlier responses and its entry's earlier answers.
 // One failed test settles it, even if another's answer is lost.
 pub fn branch(question: Question, responses: [Response], entry: [Answer]) -> Branch {

@@ -13,6 +13,10 @@ pub spec fn value_of(digits: [u8]) -> Int {
   value_of(digits[..digits.size - 1]) * 36 + if last <= '9' { last - 48 } else { last - 55 }
 }
 
+pub spec fn are_digits(characters: [u8]) -> Bool {
+  every character in characters { character is '0'..='9' | 'A'..='Z' }
+}
+
 // The fewest digits that can hold this number.
 pub spec fn digits_needed(number: Int) -> Int {
   claim result >= 1 and number < 36.power(result)
@@ -44,6 +48,25 @@ fn digit_value(character: u8) -> Int? {
   }
 }
 
+proof fn more_digits_are_larger(digits: [u8], count: Int) {
+  require are_digits(digits), 0 <= count <= digits.size
+
+  claim 0 <= value_of(digits[..count]) <= value_of(digits)
+
+  if digits.size > 0 {
+    more_digits_are_larger(digits[..digits.size - 1], min(count, digits.size - 1))
+  }
+}
+
+pub proof fn digits_read_back(number: Int, count: Int) {
+  require count >= 0, 0 <= number < 36.power(count)
+  decreases count
+
+  claim are_digits(digits_of(number, count)) and value_of(digits_of(number, count)) == number
+
+  if count > 0 { digits_read_back(number / 36, count - 1) }
+}
+
 // Returns none if there's anything but digits, or if the number is above `largest`.
 pub fn parse(digits: [u8], largest: Size) -> Size? {
   claim if result is some(number) {
@@ -51,9 +74,11 @@ pub fn parse(digits: [u8], largest: Size) -> Size? {
   }
 
   claim if result is some(number) { number == value_of(digits) }
+  claim (result is not none) == (are_digits(digits) and value_of(digits) <= largest)
 
   var number = 0
-  for character in digits {
+  for at, character in digits {
+    proof if are_digits(digits) { more_digits_are_larger(digits, at + 1) }
     number = number * 36 + try digit_value(character)
     if number > largest { return none }
   }

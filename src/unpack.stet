@@ -1,12 +1,12 @@
 // Walks an edition over a survey's packed characters.
-part proofs/unpack
+part proofs/unpack, proofs/reading_back
 
 import ./answers {
   Answer, Branch, Response, answer_fits, branch, branch_rule, entry_count, entry_fits, fits,
-  has_lost, response_fits,
+  has_lost, entry_is_filled_in, is_as_asked, is_filled_in, response_is_filled_in, response_fits,
 }
 import ./base36
-import ./edition { Edition, Question, Section, Value, code_width }
+import ./edition { Edition, Question, Section, Value, allows, code_width, is_text_character }
 import ./pack { spell, spell_answer, spell_entry, spell_response }
 
 // The ways in which characters can fail to be a survey of an edition.
@@ -180,5 +180,18 @@ pub proof fn nothing_is_guessed(edition: Edition, start: [u8], whole: [u8]) {
     if unpack(edition, whole, true) returns truth {
       responses_are_not_guessed(edition.sections, start, whole, shown, truth)
     }
+  }
+}
+
+// A valid survey is read as it was filled in.
+pub proof fn a_survey_reads_back(edition: Edition, filled_in: [Response], characters: [u8]) {
+  require is_filled_in(edition.sections, filled_in),
+    characters == spell(edition.sections, filled_in)
+
+  claim if unpack(edition, characters, true) returns shown { shown == filled_in }
+
+  responses_read_back(edition.sections, filled_in, [])
+  if unpack(edition, characters, true) returns shown {
+    responses_are_not_guessed(edition.sections, characters, characters, shown, filled_in)
   }
 }

@@ -15,7 +15,8 @@ spec fn reads_value(question: Question, rest: [u8], value: Value) -> Bool {
   width = code_width(question)
   end = if question.kind is :text { width + value.code } else { width }
   end <= rest.size
-    and rest.first() != '*'
+    and base36.are_digits(rest[..width])
+    and allows(question, value)
     and value.code == base36.value_of(rest[..width])
     and value.text == rest[width..end]
 }
@@ -136,6 +137,7 @@ proof fn entry_is_not_guessed(
     reads_entry(members, true_earlier, whole, truth)
 
   claim entry_agrees(entry, truth)
+  claim if start == whole and earlier == true_earlier { entry == truth }
   claim after_entry(members, start, entry).is_prefix_of(after_entry(members, whole, truth))
 
   last = entry.size - 1
@@ -159,6 +161,7 @@ proof fn entries_are_not_guessed(
     reads_entries(members, true_earlier, whole, truth)
 
   claim every at, entry in entries { entry_agrees(entry, truth[at]) }
+  claim if start == whole and earlier == true_earlier { entries == truth }
   claim after_entries(members, start, entries).is_prefix_of(after_entries(members, whole, truth))
 
   last = entries.size - 1
@@ -198,6 +201,7 @@ proof fn response_is_not_guessed(
     reads_response(section, true_earlier, whole, truth)
 
   claim response_agrees(response, truth)
+  claim if start == whole and earlier == true_earlier { response == truth }
   claim after_response(section, start, response).is_prefix_of(after_response(section, whole, truth))
 
   question = section.question
@@ -226,6 +230,7 @@ proof fn responses_are_not_guessed(
   require reads_responses(sections, start, responses), reads_responses(sections, whole, truth)
 
   claim survey_agrees(responses, truth)
+  claim if start == whole { responses == truth }
   claim after_responses(sections, start, responses)
     .is_prefix_of(after_responses(sections, whole, truth))
 
