@@ -1,5 +1,5 @@
 // Walks an edition over a survey's packed characters.
-part proofs/unpack, proofs/reading_back
+part proofs/unpack, proofs/reading_back, proofs/accepting
 
 import ./answers {
   Answer, Branch, Response, answer_fits, branch, branch_rule, entry_count, entry_fits, fits,
@@ -26,6 +26,7 @@ const text_characters = ascii_set_where(c => c.is_letter() or c.is_digit() or " 
 
 // The characters that haven't been read yet.
 type Reader { rest: [u8], has_run_out: Bool = false }
+  claim if @has_run_out { @rest.is_empty() }
 
 // Drops what's left, which is the start of the lost answer and mustn't be read as the next one.
 fn Reader.run_out(edit self) -> Answer {
@@ -62,6 +63,7 @@ fn Reader.follow(edit self, question: Question, taken: Branch) -> Answer {
   }
 
   claim if succeeds { @rest == after_answer(question, old @rest, result) }
+  claim if fails { is_bad_answer(question, taken, old @rest) }
 
   match taken {
     :asked => @read_answer(question)
@@ -78,6 +80,7 @@ fn Reader.read_entry(edit self, members: [Question], responses: [Response]) -> L
   }
 
   claim if succeeds { @rest == after_entry(members, old @rest, result) }
+  claim if fails { has_bad_member(members, responses, old @rest) }
 
   var entry = List<Answer>()
   for member in members {
@@ -100,6 +103,7 @@ fn Reader.read_response(edit self, section: Section, responses: [Response]) -> R
   }
 
   claim if succeeds { @rest == after_response(section, old @rest, result) }
+  claim if fails { is_bad_response(section, responses, old @rest) }
 
   answer = @follow(section.question, branch(section.question, responses, []))
   var entries = List<List<Answer>>()
@@ -131,6 +135,16 @@ pub fn unpack(edition: Edition, characters: [u8], is_complete: Bool) -> List<Res
   // A complete survey repacks to its original characters, since `pack` is proved to return this
   // spelling of any responses that fit.
   claim if succeeds and is_complete { spell(edition.sections, result) == characters }
+
+  // It only fails if the characters show why, and `a_survey_reads_back` and `a_start_is_read` prove
+  // that a valid survey's never do.
+  claim if fails {
+    has_bad_response(edition.sections, characters)
+      or ends_wrongly(edition.sections, characters, is_complete)
+  }
+
+  claim never panics
+  claim terminates
 
   var reader = Reader { rest: characters }, responses = List<Response>()
   for at, section in edition.sections {
@@ -183,15 +197,31 @@ pub proof fn nothing_is_guessed(edition: Edition, start: [u8], whole: [u8]) {
   }
 }
 
-// A valid survey is read as it was filled in.
+// A valid survey is never refused, and is read as it was filled in.
 pub proof fn a_survey_reads_back(edition: Edition, filled_in: [Response], characters: [u8]) {
   require is_filled_in(edition.sections, filled_in),
     characters == spell(edition.sections, filled_in)
 
-  claim if unpack(edition, characters, true) returns shown { shown == filled_in }
+  claim unpack(edition, characters, true) == filled_in
 
   responses_read_back(edition.sections, filled_in, [])
+  survey_is_not_refused(edition.sections, characters, filled_in)
   if unpack(edition, characters, true) returns shown {
     responses_are_not_guessed(edition.sections, characters, characters, shown, filled_in)
+  }
+}
+
+// Nor is the start of one refused, wherever it's cut.
+pub proof fn a_start_is_read(edition: Edition, filled_in: [Response], start: [u8]) {
+  spec whole = spell(edition.sections, filled_in)
+
+  require is_filled_in(edition.sections, filled_in), start.is_prefix_of(whole), start != whole
+
+  claim survey_agrees(unpack(edition, start, false), filled_in)
+
+  responses_read_back(edition.sections, filled_in, [])
+  survey_is_not_refused(edition.sections, start, filled_in)
+  if unpack(edition, start, false) returns shown {
+    responses_are_not_guessed(edition.sections, start, whole, shown, filled_in)
   }
 }
