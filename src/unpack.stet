@@ -80,6 +80,7 @@ fn Reader.read_entry(edit self, members: [Question], responses: [Response]) -> L
   }
 
   claim if succeeds { @rest == after_entry(members, old @rest, result) }
+  claim if succeeds and not @has_run_out { entry_is_filled_in(members, responses, result) }
   claim if fails { has_bad_member(members, responses, old @rest) }
 
   var entry = List<Answer>()
@@ -103,6 +104,7 @@ fn Reader.read_response(edit self, section: Section, responses: [Response]) -> R
   }
 
   claim if succeeds { @rest == after_response(section, old @rest, result) }
+  claim if succeeds and not @has_run_out { response_is_filled_in(section, responses, result) }
   claim if fails { is_bad_response(section, responses, old @rest) }
 
   answer = @follow(section.question, branch(section.question, responses, []))
@@ -132,6 +134,9 @@ pub fn unpack(edition: Edition, characters: [u8], is_complete: Bool) -> List<Res
     is_complete == every response in result { not has_lost(response) }
   }
 
+  // Only a valid survey is accepted as complete.
+  claim if succeeds and is_complete { is_filled_in(edition.sections, result) }
+
   // A complete survey repacks to its original characters, since `pack` is proved to return this
   // spelling of any responses that fit.
   claim if succeeds and is_complete { spell(edition.sections, result) == characters }
@@ -154,6 +159,8 @@ pub fn unpack(edition: Edition, characters: [u8], is_complete: Bool) -> List<Res
     invariant if not reader.has_run_out {
       characters == spell(edition.sections, responses) + reader.rest
     }
+
+    invariant if not reader.has_run_out { is_filled_in(edition.sections[..at], responses) }
 
     responses.push(reader.read_response(section, responses))
   }
