@@ -1,7 +1,7 @@
 // Numbers in a fixed count of digits, 0 to 9 and A to Z.
 
 pub spec fn digits_of(number: Int, count: Int) -> [u8] {
-  claim result.size == max(count, 0)
+  claim result.size == max(count, 0) and are_digits(result)
 
   if count <= 0 { return [] }
   last = number.floor_mod(36)
@@ -62,7 +62,7 @@ pub proof fn digits_read_back(number: Int, count: Int) {
   require count >= 0, 0 <= number < 36.power(count)
   decreases count
 
-  claim are_digits(digits_of(number, count)) and value_of(digits_of(number, count)) == number
+  claim value_of(digits_of(number, count)) == number
 
   if count > 0 { digits_read_back(number / 36, count - 1) }
 }
