@@ -1,4 +1,6 @@
 // Joins messages into surveys, whatever order they came in and however often.
+part proofs/bundle
+
 import ./message { Header, Label }
 
 pub data SurveyId { sender: Text, label: Label }
@@ -14,7 +16,13 @@ pub type Slot = received(Part) | empty(Gap)
 // One survey's parts, with a slot for each.
 pub data Bundle { id: SurveyId, slots: List<Slot> }
 
-fn Slot.receive(edit self, take part: Part) {
+// `intact` is none if the message was damaged.
+fn Slot.receive(edit self, take intact: Part?) {
+  part = take intact else {
+    if self is :empty(:missing) { self = :empty(:damaged) }
+    return
+  }
+
   match self {
     :received(earlier) => if earlier != part { self = :empty(:conflict) }
     :empty(:missing | :damaged) => self = :received(part)
@@ -22,10 +30,24 @@ fn Slot.receive(edit self, take part: Part) {
   }
 }
 
-pub fn Bundle.is_complete(self) -> Bool { @slots.all(slot => slot is :received(_)) }
+pub spec fn are_all_received(slots: [Slot]) -> Bool {
+  every slot in slots { slot is :received(_) }
+}
+
+pub fn Bundle.is_complete(self) -> Bool {
+  claim result == are_all_received(@slots)
+
+  @slots.all(slot => slot is :received(_))
+}
+
+pub spec fn has_any_intact(slots: [Slot]) -> Bool {
+  not every slot in slots { slot is :empty(:missing | :damaged) }
+}
 
 // False if only damaged messages tell of this survey, so that it may not exist.
 pub fn Bundle.has_arrived(self) -> Bool {
+  claim result == has_any_intact(@slots)
+
   @slots.any(slot => slot is :received(_) | :empty(:conflict))
 }
 
@@ -33,11 +55,15 @@ spec fn characters_in(slot: Slot) -> [u8] {
   if slot is :received(part) { part.characters } else { [] }
 }
 
+pub spec fn characters_before_gap(slots: [Slot]) -> [u8] {
+  first_gap = slots.find_where(slot => slot is :empty(_)) else slots.size
+  slots[..first_gap].flat_map(characters_in)
+}
+
 // Returns the characters before the first gap. Those after it can't be tied to their questions,
 // since the missing answers decide which questions were asked.
 pub fn Bundle.characters(self) -> List<u8> {
-  spec first_gap = @slots.find_where(slot => slot is :empty(_)) else @slots.size
-  claim result == @slots[..first_gap].flat_map(characters_in)
+  claim result == characters_before_gap(@slots)
 
   var characters = List<u8>()
   for slot in @slots {
@@ -72,43 +98,178 @@ pub fn Bundle.requests(self) -> List<Request> {
   requests
 }
 
-pub type Joiner { slots: Map<SurveyId, List<Slot>> = Map() }
+// A message that named one part of a survey. `part` is none if the message was damaged.
+pub data Delivery { id: SurveyId, number: message.PartNumber, part: Part? }
+  where number <= id.label.part_count
 
-pub fn Joiner.new() -> Joiner { Joiner {} }
+pub spec fn Delivery.is_for(self, id: SurveyId, number: Int) -> Bool {
+  @id == id and @number == number
+}
 
-fn Joiner.slot(edit self, sender: Str, header: Header) -> edit Slot {
+// What one part's slot has to hold after these deliveries. No other part's or survey's messages
+// count, and nor do their order or repeats.
+pub spec fn slot_for(deliveries: [Delivery], id: SurveyId, number: Int) -> Slot {
+  if every each in deliveries { not each.is_for(id, number) } { return :empty(:missing) }
+  intact = deliveries.first_where(each => each.is_for(id, number) and each.part is not none)
+  part = intact?.part else return :empty(:damaged)
+  if any each in deliveries {
+    each.is_for(id, number) and each.part is some(other) and other != part
+  } {
+    return :empty(:conflict)
+  }
+
+  :received(part)
+}
+
+pub spec fn slots_for(deliveries: [Delivery], id: SurveyId) -> [Slot] {
+  range_list(0, id.label.part_count).map(at => slot_for(deliveries, id, at + 1))
+}
+
+pub spec fn has_wrong_code(slots: [Slot], id: SurveyId) -> Bool {
+  are_all_received(slots) and message.code_of(characters_before_gap(slots)) != id.label.code
+}
+
+pub spec fn are_checked(checked: [Slot], slots: [Slot], id: SurveyId) -> Bool {
+  if not has_wrong_code(slots, id) { return checked == slots }
+  checked.size == slots.size and every slot in checked { slot is :empty(:conflict) }
+}
+
+pub spec fn is_joined(bundle: Bundle, deliveries: [Delivery]) -> Bool {
+  are_checked(bundle.slots, slots_for(deliveries, bundle.id), bundle.id)
+}
+
+pub spec fn is_mentioned(id: SurveyId, deliveries: [Delivery]) -> Bool {
+  any each in deliveries { each.id == id }
+}
+
+// A survey that's known only from damaged messages may be another one with a damaged header.
+pub spec fn stands_for(bundle: Bundle, id: SurveyId, deliveries: [Delivery]) -> Bool {
+  if bundle.id == id { return true }
+  has_any_intact(bundle.slots)
+    and not has_any_intact(slots_for(deliveries, id))
+    and bundle.id.sender == id.sender
+    and bundle.id.label.code == id.label.code
+}
+
+// There's one bundle for each survey that was heard of, and each has its own parts in their slots.
+pub spec fn are_joined(bundles: [Bundle], deliveries: [Delivery]) -> Bool {
+  bundles.all_distinct(bundle => bundle.id)
+    and every bundle in bundles {
+      is_mentioned(bundle.id, deliveries) and is_joined(bundle, deliveries)
+    }
+    and every each in deliveries {
+      any bundle in bundles { stands_for(bundle, each.id, deliveries) }
+    }
+}
+
+pub type Joiner {
+  slots: Map<SurveyId, List<Slot>> = Map(),
+  pub readonly deliveries: ProofOnly<List<Delivery>> = proof_only([]),
+}
+  claim every each in @deliveries { @slots.has(each.id) }
+  claim every id, slots in @slots {
+    is_mentioned(id, @deliveries) and slots == slots_for(@deliveries, id)
+  }
+
+pub fn Joiner.new() -> Joiner {
+  claim result.deliveries.is_empty()
+
+  Joiner {}
+}
+
+fn Joiner.deliver(edit self, sender: Str, header: Header, take part: Part?) {
+  claim @deliveries
+    == old @deliveries
+      + [Delivery { id: SurveyId { sender, label: header.label }, number: header.part, part }]
+
   id = SurveyId { sender, label: header.label }
-  @slots.get_or_insert(id, List.filled(header.label.part_count, Slot.empty(:missing)))[header.part
-    - 1]
+  spec before = @deliveries
+  spec delivery = Delivery { id, number: header.part, part }
+  edit slots = @slots.get_or_insert(id, List.filled(header.label.part_count, Slot.empty(:missing)))
+  prove slots == slots_for(before, id)
+  slots[header.part - 1].receive(part)
+  proof one_slot_changes(before, delivery)
+  prove slots == slots_for(before + [delivery], id)
+  @deliveries = proof_only(before + [delivery])
 }
 
 pub fn Joiner.add_intact(edit self, sender: Str, header: Header, take part: Part) {
-  @slot(sender, header).receive(part)
+  @deliver(sender, header, part)
 }
 
-pub fn Joiner.add_damaged(edit self, sender: Str, header: Header) {
-  edit slot = @slot(sender, header)
-  if slot is :empty(:missing) { slot = :empty(:damaged) }
+pub fn Joiner.add_damaged(edit self, sender: Str, header: Header) { @deliver(sender, header, none) }
+
+fn check_code(take id: SurveyId, take slots: List<Slot>) -> Bundle {
+  claim result.id == id and are_checked(result.slots, slots, id)
+  claim has_any_intact(result.slots) == has_any_intact(slots)
+
+  var bundle = Bundle { id, slots }
+
+  // The code can't show which part is the stranger, so none of them is trusted.
+  if bundle.is_complete() and message.survey_code(bundle.characters()) != bundle.id.label.code {
+    for edit slot in bundle.slots { slot = :empty(:conflict) }
+  }
+
+  bundle
+}
+
+spec fn is_echo_of(bundle: Bundle, other: Bundle) -> Bool {
+  not has_any_intact(bundle.slots)
+    and has_any_intact(other.slots)
+    and other.id.sender == bundle.id.sender
+    and other.id.label.code == bundle.id.label.code
+}
+
+// Damage to a known survey's edition or count of parts doesn't make it a second survey.
+fn drop_echoes(edit bundles: List<Bundle>) {
+  claim every bundle in bundles { (old bundles).has(bundle) }
+  claim every bundle in old bundles {
+    any kept in bundles { kept == bundle or is_echo_of(bundle, kept) }
+  }
+
+  claim if (old bundles).all_distinct(bundle => bundle.id) {
+    bundles.all_distinct(bundle => bundle.id)
+  }
+
+  var arrived = Set<(Text, Text)>()
+  for bundle in bundles {
+    invariant every key in arrived {
+      any other in bundles {
+        has_any_intact(other.slots) and key == (other.id.sender, other.id.label.code)
+      }
+    }
+
+    if bundle.has_arrived() { arrived.add((bundle.id.sender, bundle.id.label.code)) }
+  }
+
+  bundles.retain(
+    each => each.has_arrived() or not arrived.has((each.id.sender, each.id.label.code))
+  )
 }
 
 // Returns the surveys in the order in which they were first heard of.
 pub fn Joiner.finish(take self) -> List<Bundle> {
-  var bundles = List<Bundle>(), arrived = Set<(Text, Text)>()
-  for id, slots in take @slots {
-    var bundle = Bundle { id, slots }
+  claim are_joined(result, @deliveries)
 
-    // The code can't show which part is the stranger, so none of them is trusted.
-    if bundle.is_complete() and message.survey_code(bundle.characters()) != bundle.id.label.code {
-      for edit slot in bundle.slots { slot = :empty(:conflict) }
-    }
-
-    if bundle.has_arrived() { arrived.add((bundle.id.sender, bundle.id.label.code)) }
-    bundles.push(bundle)
+  spec deliveries = @deliveries
+  spec entries = @slots.entry_list()
+  var bundles = List<Bundle>()
+  for id, slots in take @slots { bundles.push(check_code(id, slots)) }
+  prove bundles.size == entries.size
+  prove every at, bundle in bundles {
+    bundle.id == entries[at].key and is_joined(bundle, deliveries)
   }
 
-  // Damage to a known survey's edition or count of parts doesn't make it a second survey.
-  bundles.retain(
-    each => each.has_arrived() or not arrived.has((each.id.sender, each.id.label.code))
-  )
+  prove bundles.all_distinct(bundle => bundle.id)
+  prove every bundle in bundles {
+    is_mentioned(bundle.id, deliveries)
+      and has_any_intact(bundle.slots) == has_any_intact(slots_for(deliveries, bundle.id))
+  }
+
+  prove every each in deliveries {
+    any bundle in bundles { bundle.id == each.id }
+  }
+
+  drop_echoes(edit bundles)
   bundles
 }

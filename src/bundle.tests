@@ -71,3 +71,21 @@ test "a damaged header doesn't make a second survey" {
   joiner.add(1, "aaa")
   expect joiner.finish().map(bundle => bundle.id.label.edition) == [1]
 }
+
+test "one sender's surveys keep their own parts, even if only their editions differ" {
+  var joiner = Joiner()
+  joiner.add(1, "aaa")
+  joiner.add_intact("ann", header(2, edition: 7), Part {
+    characters: copy "bbb".bytes,
+    text: "bbb",
+  })
+
+  expect joiner.finish().map(bundle => bundle.requests().map(it => it.part)) == [[2, 3], [1, 3]]
+}
+
+test "a damaged survey is requested, even if someone else's with the same code has arrived" {
+  var joiner = Joiner()
+  joiner.add(1, "aaa", sender: "bob")
+  joiner.add_damaged("ann", header(1))
+  expect joiner.finish().map(bundle => bundle.requests().map(it => it.part)) == [[2, 3], [1, 2, 3]]
+}
