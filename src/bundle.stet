@@ -273,3 +273,59 @@ pub fn Joiner.finish(take self) -> List<Bundle> {
   drop_echoes(edit bundles)
   bundles
 }
+
+// A survey holds no part that didn't come intact from its own sender, under its own label and
+// number. Each part that didn't is requested.
+pub proof fn a_part_came_or_is_requested(bundle: Bundle, deliveries: [Delivery], number: Int) {
+  require is_joined(bundle, deliveries), 1 <= number <= bundle.id.label.part_count
+
+  claim match bundle.slots[number - 1] {
+    :received(part) => any each in deliveries {
+      each.is_for(bundle.id, number) and each.part == part
+    }
+    :empty(gap) => bundle.requests().has(Request { part: number, gap })
+  }
+}
+
+// True if the intact messages with this id are all ones that a phone wrote for these characters.
+// Any of them may be missing, repeated or damaged, and other ids' may hold anything.
+pub spec fn were_sent(id: SurveyId, whole: [u8], deliveries: [Delivery]) -> Bool {
+  message.is_label_of(id.label, whole) and every each in deliveries {
+    if each.id == id and each.part is some(part) {
+      part.characters == message.part_of(whole, each.number)
+        and part.text
+          == message.spell_message(Header { label: id.label, part: each.number }, part.characters)
+    }
+  }
+}
+
+pub spec fn came_intact(id: SurveyId, number: Int, deliveries: [Delivery]) -> Bool {
+  any each in deliveries { each.is_for(id, number) and each.part is not none }
+}
+
+pub spec fn all_came_intact(id: SurveyId, deliveries: [Delivery]) -> Bool {
+  every at in 0..id.label.part_count { came_intact(id, at + 1, deliveries) }
+}
+
+// What's joined is the start of what was sent, and is all of it just when every part came intact.
+pub proof fn joins_what_was_sent(bundle: Bundle, deliveries: [Delivery], whole: [u8]) {
+  require is_joined(bundle, deliveries), were_sent(bundle.id, whole, deliveries)
+
+  spec joined = characters_before_gap(bundle.slots)
+  claim joined.is_prefix_of(whole) and (joined == whole) == are_all_received(bundle.slots)
+  claim are_all_received(bundle.slots) == all_came_intact(bundle.id, deliveries)
+  claim every at, slot in bundle.slots {
+    (slot is :received(_)) == came_intact(bundle.id, at + 1, deliveries)
+  }
+
+  slots = slots_for(deliveries, bundle.id)
+  prove every at, slot in slots {
+    holds_what_was_sent(slot, bundle.id, at + 1, whole, deliveries)
+  } by {
+    slot_holds_what_was_sent(bundle.id, at + 1, whole, deliveries)
+  }
+
+  first_gap = slots.find_where(slot => slot is :empty(_)) else slots.size
+  parts_join(slots[..first_gap], whole)
+  prove not has_wrong_code(slots, bundle.id)
+}

@@ -1,8 +1,12 @@
 // Decodes a joined survey with the edition that it names.
-import ./answers { Cell, Response, fits }
-import ./bundle { Bundle, SurveyId }
+import ./answers { Cell, Response, fits, is_filled_in }
+import ./bundle {
+  Bundle, Delivery, SurveyId, all_came_intact, characters_before_gap, is_joined,
+  joins_what_was_sent, were_sent,
+}
 import ./edition { Edition }
-import ./unpack { unpack }
+import ./pack { spell }
+import ./unpack { a_start_is_read, a_survey_reads_back, survey_agrees, unpack }
 
 pub type Survey {
   pub readonly id: SurveyId,
@@ -24,7 +28,9 @@ pub fn edition_of(bundle: Bundle, editions: [Edition]) -> read Edition {
 
 pub fn decode(bundle: Bundle, editions: [Edition]) -> Survey {
   claim if succeeds {
-    result.id == bundle.id and result.edition.number == bundle.id.label.edition
+    result.id == bundle.id
+      and result.edition.number == bundle.id.label.edition
+      and editions.has(result.edition)
   }
 
   claim if succeeds {
@@ -32,10 +38,44 @@ pub fn decode(bundle: Bundle, editions: [Edition]) -> Survey {
   }
 
   claim (fails NoSuchEdition) == editions.all(each => each.number != bundle.id.label.edition)
+  claim never panics
+  claim terminates
 
   edition = edition_of(bundle, editions)
   responses = unpack(edition, bundle.characters(), bundle.is_complete())
   Survey { id: bundle.id, edition, responses }
+}
+
+// From the monitor's phone to the decoded survey: whichever of its messages arrive, in any order
+// and among any others, a valid survey is decoded. Each answer is the monitor's or is lost, and
+// none is lost if every part came.
+pub proof fn decodes_what_was_sent(
+  editions: [Edition],
+  edition: Edition,
+  filled_in: [Response],
+  deliveries: [Delivery],
+  bundle: Bundle,
+) {
+  spec whole = spell(edition.sections, filled_in)
+
+  require editions.has(edition),
+    editions.all_distinct(each => each.number),
+    edition.number == bundle.id.label.edition
+  require is_filled_in(edition.sections, filled_in)
+  require were_sent(bundle.id, whole, deliveries), is_joined(bundle, deliveries)
+
+  claim survey_agrees(decode(bundle, editions).responses, filled_in)
+  claim if all_came_intact(bundle.id, deliveries) {
+    decode(bundle, editions).responses == filled_in
+  }
+
+  joins_what_was_sent(bundle, deliveries, whole)
+  joined = characters_before_gap(bundle.slots)
+  if joined == whole {
+    a_survey_reads_back(edition, filled_in, joined)
+  } else {
+    a_start_is_read(edition, filled_in, joined)
+  }
 }
 
 pub fn Survey.cells(self) -> List<Cell> { answers.cells(@edition, @responses) }

@@ -184,7 +184,7 @@ spec fn response_agrees(shown: Response, truth: Response) -> Bool {
     and every at, entry in shown.entries { entry_agrees(entry, truth.entries[at]) }
 }
 
-spec fn survey_agrees(shown: [Response], truth: [Response]) -> Bool {
+pub spec fn survey_agrees(shown: [Response], truth: [Response]) -> Bool {
   shown.size == truth.size and every at, response in shown { response_agrees(response, truth[at]) }
 }
 

@@ -1,4 +1,5 @@
-// Proves that one more delivery changes its own slot as the code does, and leaves the others alone.
+// Proves that one more delivery changes its own slot as the code does, and leaves the others alone,
+// and that a survey's parts join into its characters.
 part of bundle
 
 spec fn slot_after(slot: Slot, part: Part?) -> Slot {
@@ -33,4 +34,32 @@ proof fn one_slot_changes(before: [Delivery], last: Delivery) {
   } by {
     slot_changes(before, last, id, at + 1)
   }
+}
+
+spec fn holds_what_was_sent(
+  slot: Slot,
+  id: SurveyId,
+  number: Int,
+  whole: [u8],
+  deliveries: [Delivery],
+) -> Bool {
+  match slot {
+    :received(part) =>
+      came_intact(id, number, deliveries) and part.characters == message.part_of(whole, number)
+    :empty(_) => not came_intact(id, number, deliveries)
+  }
+}
+
+proof fn slot_holds_what_was_sent(id: SurveyId, number: Int, whole: [u8], deliveries: [Delivery]) {
+  require were_sent(id, whole, deliveries)
+
+  claim holds_what_was_sent(slot_for(deliveries, id, number), id, number, whole, deliveries)
+}
+
+proof fn parts_join(slots: [Slot], whole: [u8]) {
+  require every at, slot in slots { characters_in(slot) == message.part_of(whole, at + 1) }
+
+  claim slots.flat_map(characters_in) == whole[..min(slots.size * 138, whole.size)]
+
+  if slots.size > 0 { parts_join(slots[..slots.size - 1], whole) }
 }
