@@ -9,6 +9,9 @@ import ./inbox
 import ./reports
 import ./survey { Survey }
 
+// No part is joined unless its message was checked.
+claim never uses Joiner.add_intact except [inbox.add_message]
+
 // Decodes water point surveys from text messages. An inbox is a CSV file with the columns sender
 // and text. Each command prints CSV.
 type Command =
