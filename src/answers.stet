@@ -128,13 +128,47 @@ pub fn branch(question: Question, responses: [Response], entry: [Answer]) -> Bra
 // One answer with its question. `entry` counts from 1, and is none outside a group.
 pub data Cell { question: read Question, entry: Int?, answer: read Answer }
 
+spec fn cells_of_entry(members: [Question], entry: [Answer], number: Int) -> [Cell] {
+  range_list(0, min(members.size, entry.size))
+    .map(at => Cell { question: members[at], entry: number, answer: entry[at] })
+}
+
+spec fn cells_of_response(section: Section, response: Response) -> [Cell] {
+  [Cell { question: section.question, entry: none, answer: response.answer }]
+    + range_list(0, response.entries.size)
+      .flat_map(at => cells_of_entry(section.members, response.entries[at], at + 1))
+}
+
+// Each answer once, beside the question that's in the same place in the edition. If the responses
+// fit, both sizes in each `min` are the same.
+pub spec fn cells_of(sections: [Section], responses: [Response]) -> [Cell] {
+  range_list(0, min(sections.size, responses.size))
+    .flat_map(at => cells_of_response(sections[at], responses[at]))
+}
+
 // Lists a survey's answers in the order of the questionnaire.
 pub fn cells(edition: Edition, responses: [Response]) -> List<Cell> {
+  proved require fits(edition.sections, responses)
+
+  claim result == cells_of(edition.sections, responses)
+
   var all = List<Cell>()
   for at, section in edition.sections {
+    invariant all
+      == range_list(0, at).flat_map(i => cells_of_response(edition.sections[i], responses[i]))
+
     all.push(Cell { question: section.question, entry: none, answer: responses[at].answer })
+    spec before_entries = all
     for index, entry in responses[at].entries {
+      invariant all
+        == before_entries + range_list(0, index)
+          .flat_map(i => cells_of_entry(section.members, responses[at].entries[i], i + 1))
+
+      spec before_entry = all
       for position, question in section.members {
+        invariant all
+          == before_entry + cells_of_entry(section.members, entry, index + 1)[..position]
+
         all.push(Cell { question, entry: index + 1, answer: entry[position] })
       }
     }

@@ -114,8 +114,20 @@ pub fn Question.width(self) -> Size {
 
 const first_day = time.Date.of(2020, 1, 1) else panic("that's a date")
 
+pub spec fn in_words(question: Question, value: Value) -> [u8] {
+  match question.kind {
+    :choice(options) => if value.code < options.size { options[value.code] } else { "" }
+    :number(min) => signed_decimal(min + value.code)
+    :date => "{time.date_of_epoch_day(18_262 + value.code)}"  // 2020-01-01 is day 18,262.
+    :text => value.text
+    :group => decimal(value.code)
+  }
+}
+
 // Returns a value of this question as people write it. For a group, that's its number of entries.
 pub fn Question.describe(self, value: Value) -> Text {
+  claim result == in_words(self, value)
+
   match @kind {
     :choice(options) => options[value.code]
     :number(min) => "{min + value.code}"

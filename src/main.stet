@@ -7,6 +7,7 @@ import ./edition { Edition }
 import ./edition_file
 import ./inbox
 import ./reports
+import ./sheet { Sheet }
 import ./survey { Survey }
 
 // No part is joined unless its message was checked.
@@ -71,10 +72,10 @@ fn read_editions(folder: cli.File) -> List<Edition> {
 }
 
 // `needs_attention` means that a survey couldn't be decoded, or didn't pass the comparison.
-data Outcome { output: Text, needs_attention: Bool }
+data Outcome { output: Sheet, needs_attention: Bool }
 
 // Decodes every survey that has arrived, whole or in part, and reports on those that it could.
-fn report_on(inboxes: [cli.File], options: Options, report: fn([Survey]) -> Text) -> Outcome {
+fn report_on(inboxes: [cli.File], options: Options, report: fn([Survey]) -> Sheet) -> Outcome {
   editions = read_editions(options.editions)
   bundles = read_inboxes(inboxes)
   var surveys = List<Survey>(), needs_attention = false
@@ -124,12 +125,13 @@ fn run(command: Command) -> Outcome {
 
 fn main() -> u8 {
   command = cli.read<Command>("wellsurvey") catch e { return cli.report(e) }
-  outcome = run(command) catch e {
+  var outcome = run(command) catch e {
     warn(e.message)
     return 2
   }
 
-  io.with_stdout(add => add(outcome.output)) catch e {
+  text = outcome.output.take_text()
+  io.with_stdout(add => add(text)) catch e {
     return io.report(3, "wellsurvey: output was lost: {e}")
   }
 

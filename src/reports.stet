@@ -1,25 +1,11 @@
 // What the commands print, as CSV.
-import csv
-import ./answers { Cell }
+import ./answers { Cell, cells_of }
 import ./bundle { Bundle, SurveyId }
 import ./compare { Comparison }
+import ./edition { in_words }
+import ./sheet { Row, Sheet, row_about }
 import ./summary { Topic }
 import ./survey { Survey }
-
-// Texts come from the field, so they're written in a way that a spreadsheet won't run.
-fn start(header: [Text]) -> csv.Writer {
-  var out = csv.Writer.for_people(',', line_ending: :lf)
-  out.write_row(header)
-  out
-}
-
-fn write_survey_row(edit out: csv.Writer, id: SurveyId, cells: [Text]) {
-  out.write_cell(id.sender)
-  out.write_cell(id.label.code)
-  out.write_cell("{id.label.edition}")
-  for cell in cells { out.write_cell(cell) }
-  out.end_row()
-}
 
 // The status has its own column, so that no text that a monitor types can pass for one.
 fn status_and_value(cell: Cell) -> (Text, Text) {
@@ -31,29 +17,59 @@ fn status_and_value(cell: Cell) -> (Text, Text) {
   }
 }
 
-pub fn answer_table(surveys: [Survey]) -> Text {
-  var out = start(["sender", "survey", "edition", "question", "entry", "status", "value"])
-  for survey in surveys {
-    for cell in survey.cells() {
-      entry = if cell.entry is some(number) { "{number}" } else { "" }
-      (status, value) = status_and_value(cell)
-      write_survey_row(edit out, survey.id, [cell.question.name, entry, status, value])
+spec fn answer_row(id: SurveyId, cell: Cell) -> Row {
+  entry: [u8] = if cell.entry is some(number) { signed_decimal(number) } else { "" }
+  (status, value): ([u8], [u8]) = match cell.answer {
+    :answered(value) => ("answered", in_words(cell.question, value))
+    :refused => ("refused", "")
+    :skipped => ("skipped", "")
+    :lost => ("lost", "")
+  }
+
+  row_about(id, [cell.question.name.bytes, entry, status, value])
+}
+
+spec fn answer_rows(survey: Survey) -> [Row] {
+  cells_of(survey.edition.sections, survey.responses).map(cell => answer_row(survey.id, cell))
+}
+
+fn write_answer_row(edit out: Sheet, id: SurveyId, cell: Cell) {
+  claim out.rows == old out.rows + [answer_row(id, cell)]
+
+  entry = if cell.entry is some(number) { "{number}" } else { "" }
+  (status, value) = status_and_value(cell)
+  out.add_about(id, [cell.question.name, entry, status, value])
+}
+
+pub fn answer_table(surveys: [Survey]) -> Sheet {
+  // Each answer is listed once, with its own survey, question, entry, status and value.
+  claim result.rows == surveys.flat_map(answer_rows)
+
+  var out = Sheet(["sender", "survey", "edition", "question", "entry", "status", "value"])
+  for at, survey in surveys {
+    invariant out.rows == surveys[..at].flat_map(answer_rows)
+
+    spec before = out.rows
+    for index, cell in survey.cells() {
+      invariant out.rows == before + answer_rows(survey)[..index]
+
+      write_answer_row(edit out, survey.id, cell)
     }
   }
 
-  out.take_text()
+  out
 }
 
-fn write_topic_row(edit out: csv.Writer, topic: Topic, option: Text, count: Text, percent: Text) {
+fn write_topic_row(edit out: Sheet, topic: Topic, option: Text, count: Text, percent: Text) {
   editions = topic.editions.map(number => "{number}").join(" ")
   tally = topic.tally
   counts = [tally.answered, tally.refused, tally.skipped, tally.lost].map(total => "{total}")
-  out.write_row([topic.name, editions, option, count, percent] + counts)
+  out.add([topic.name, editions, option, count, percent] + counts)
 }
 
 // A choice has a row for each option. Any other question has one row, with no rate.
-pub fn rates(surveys: [Survey]) -> Text {
-  var out = start([
+pub fn rates(surveys: [Survey]) -> Sheet {
+  var out = Sheet([
     "question", "editions", "option", "count", "percent", "answered", "refused", "skipped", "lost",
   ])
   for topic in summary.summarize(surveys) {
@@ -64,11 +80,11 @@ pub fn rates(surveys: [Survey]) -> Text {
     }
   }
 
-  out.take_text()
+  out
 }
 
-pub fn comparisons(compared: [(SurveyId, Comparison)]) -> Text {
-  var out = start(["sender", "survey", "edition", "agreement", "repacks", "detail"])
+pub fn comparisons(compared: [(SurveyId, Comparison)]) -> Sheet {
+  var out = Sheet(["sender", "survey", "edition", "agreement", "repacks", "detail"])
   for (id, comparison) in compared {
     (agreement, detail): (Text, Text) = match comparison.agreement {
       :same => ("same", "")
@@ -77,23 +93,19 @@ pub fn comparisons(compared: [(SurveyId, Comparison)]) -> Text {
     }
 
     repacks = comparison.repacks.map(does => if does { "yes" } else { "no" }) else ""
-    write_survey_row(edit out, id, [agreement, repacks, detail])
+    out.add_about(id, [agreement, repacks, detail])
   }
 
-  out.take_text()
+  out
 }
 
-pub fn requests(bundles: [Bundle]) -> Text {
-  var out = start(["sender", "survey", "edition", "part", "parts", "reason"])
+pub fn requests(bundles: [Bundle]) -> Sheet {
+  var out = Sheet(["sender", "survey", "edition", "part", "parts", "reason"])
   for bundle in bundles {
     for request in bundle.requests() {
-      write_survey_row(edit out, bundle.id, [
-        "{request.part}",
-        "{bundle.slots.size}",
-        request.gap.name,
-      ])
+      out.add_about(bundle.id, ["{request.part}", "{bundle.slots.size}", request.gap.name])
     }
   }
 
-  out.take_text()
+  out
 }
