@@ -1,5 +1,5 @@
 // What's known of a survey's answers, and which questions those answers lead to.
-import ./edition { Edition, Question, Section, Source, Test, Value, allows, passes }
+import ./edition { Edition, Question, Section, Source, Test, Value, allows, passes, questions_in }
 
 // `lost` also covers a question that may have been skipped, if the answer that decides is lost.
 pub type Answer = answered(Value) | refused | skipped | lost
@@ -144,6 +144,10 @@ spec fn cells_of_response(section: Section, response: Response) -> [Cell] {
 pub spec fn cells_of(sections: [Section], responses: [Response]) -> [Cell] {
   range_list(0, min(sections.size, responses.size))
     .flat_map(at => cells_of_response(sections[at], responses[at]))
+}
+
+pub proof fn cells_have_questions(sections: [Section], responses: [Response]) {
+  claim every cell in cells_of(sections, responses) { questions_in(sections).has(cell.question) }
 }
 
 // Lists a survey's answers in the order of the questionnaire.

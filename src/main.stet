@@ -53,6 +53,8 @@ fn read_inboxes(files: [cli.File]) -> List<Bundle> {
 }
 
 fn read_editions(folder: cli.File) -> List<Edition> {
+  claim if succeeds { result.all_distinct(edition => edition.number) }
+
   var editions = List<Edition>()
   names = io.list_names(folder.path()) catch e { fail BadInput { message: e.unquoted() } }
   for name in names.filter(name => name.ends_with(".json") and not name.starts_with(".")) {
@@ -74,23 +76,31 @@ fn read_editions(folder: cli.File) -> List<Edition> {
 // `needs_attention` means that a survey couldn't be decoded, or didn't pass the comparison.
 data Outcome { output: Sheet, needs_attention: Bool }
 
-// Decodes every survey that has arrived, whole or in part, and reports on those that it could.
-fn report_on(inboxes: [cli.File], options: Options, report: fn([Survey]) -> Sheet) -> Outcome {
-  editions = read_editions(options.editions)
-  bundles = read_inboxes(inboxes)
-  var surveys = List<Survey>(), needs_attention = false
+data Decoded { surveys: List<Survey>, has_left_out: Bool }
+
+fn decode_all(bundles: [Bundle], editions: [Edition]) -> Decoded {
+  claim every each in result.surveys { editions.has(each.edition) }
+
+  var surveys = List<Survey>(), has_left_out = false
   for bundle in bundles {
     if not bundle.has_arrived() { continue }
     decoded = survey.decode(bundle, editions) catch e {
       warn_left_out(bundle.id, "{e}")
-      needs_attention = true
+      has_left_out = true
       continue
     }
 
     surveys.push(decoded)
   }
 
-  Outcome { output: report(surveys), needs_attention }
+  Decoded { surveys, has_left_out }
+}
+
+// Decodes every survey that has arrived, whole or in part, and reports on those that it could.
+fn report_on(inboxes: [cli.File], options: Options, report: fn([Survey]) -> Sheet) -> Outcome {
+  editions = read_editions(options.editions)
+  decoded = decode_all(read_inboxes(inboxes), editions)
+  Outcome { output: report(decoded.surveys), needs_attention: decoded.has_left_out }
 }
 
 fn compare_all(inboxes: [cli.File], options: Options) -> Outcome {

@@ -1,11 +1,11 @@
 // What the commands print, as CSV.
-import ./answers { Cell, cells_of }
+import ./answers { Cell }
 import ./bundle { Bundle, SurveyId }
 import ./compare { Comparison }
 import ./edition { in_words }
 import ./sheet { Row, Sheet, row_about }
 import ./summary { Topic }
-import ./survey { Survey }
+import ./survey { Survey, cells_in, share_editions }
 
 // The status has its own column, so that no text that a monitor types can pass for one.
 fn status_and_value(cell: Cell) -> (Text, Text) {
@@ -30,7 +30,7 @@ spec fn answer_row(id: SurveyId, cell: Cell) -> Row {
 }
 
 spec fn answer_rows(survey: Survey) -> [Row] {
-  cells_of(survey.edition.sections, survey.responses).map(cell => answer_row(survey.id, cell))
+  cells_in(survey).map(cell => answer_row(survey.id, cell))
 }
 
 fn write_answer_row(edit out: Sheet, id: SurveyId, cell: Cell) {
@@ -69,6 +69,8 @@ fn write_topic_row(edit out: Sheet, topic: Topic, option: Text, count: Text, per
 
 // A choice has a row for each option. Any other question has one row, with no rate.
 pub fn rates(surveys: [Survey]) -> Sheet {
+  proved require share_editions(surveys)
+
   var out = Sheet([
     "question", "editions", "option", "count", "percent", "answered", "refused", "skipped", "lost",
   ])

@@ -1,11 +1,59 @@
 // Adds up the surveys, question by question.
-import ./edition { Question }
-import ./survey { Survey }
+part proofs/summary
+
+import ./answers { Answer, Cell, cells_have_questions }
+import ./edition { Edition, Question, list_questions, questions_in }
+import ./survey { Survey, cells_in, share_editions }
 import ./tally { Tally }
 
 // One question, in all the editions that give it the same name and the same options. If they were
 // pooled across different options, a new option's rate would count people who weren't offered it.
 pub data Topic { name: Text, options: List<Text>, editions: List<edition.Number>, tally: Tally }
+
+pub spec fn is_about(question: Question, name: Text, options: [Text]) -> Bool {
+  question.name == name
+    and if question.kind is :choice(names) { names == options } else { options.is_empty() }
+}
+
+spec fn answers_about(name: Text, options: [Text], cells: [Cell]) -> [Answer] {
+  cells.filter(cell => is_about(cell.question, name, options)).map(cell => cell.answer)
+}
+
+// Each of the topic's own answers is counted once, as what it is, and no other is.
+pub spec fn Topic.counts(self, cells: [Cell]) -> Bool {
+  @tally.chosen.size == @options.size and @tally.counts(answers_about(@name, @options, cells))
+}
+
+// A question, and the number of an edition that has it.
+spec data Asked { number: edition.Number, question: Question }
+
+spec fn Topic.lists(self, asked: Asked) -> Bool {
+  is_about(asked.question, @name, @options) and @editions.has(asked.number)
+}
+
+spec fn Topic.lists_only(self, all: [Asked]) -> Bool {
+  not @editions.is_empty() and every number in @editions {
+    any asked in all {
+      asked.number == number and is_about(asked.question, @name, @options)
+    }
+  }
+}
+
+spec fn are_topics_named(name: Text, named: [Topic], all: [Asked], cells: [Cell]) -> Bool {
+  named.all_distinct(topic => topic.options) and every topic in named {
+    topic.name == name and topic.lists_only(all) and topic.counts(cells)
+  }
+}
+
+type Summary {
+  topics: Map<Text, List<Topic>> = Map(),
+  asked: ProofOnly<[Asked]> = proof_only([]),
+  counted: ProofOnly<[Cell]> = proof_only([]),
+}
+  claim every name, named in @topics { are_topics_named(name, named, @asked, @counted) }
+  claim every asked in @asked {
+    @topics.get(asked.question.name) is some(named) and any topic in named { topic.lists(asked) }
+  }
 
 fn add_question(edit topics: List<Topic>, question: Question, number: edition.Number) {
   options: List<Text> = if question.kind is :choice(names) { names } else { [] }
@@ -17,29 +65,173 @@ fn add_question(edit topics: List<Topic>, question: Question, number: edition.Nu
   }
 }
 
-// Returns empty topics by name, for the editions that these surveys use.
-fn topics_of(surveys: [Survey]) -> Map<Text, List<Topic>> {
-  var topics = Map<Text, List<Topic>>()
-  for number in Set.of(surveys.map(each => each.edition.number)).keys().sorted() {
-    user = surveys.first_where(each => each.edition.number == number) else panic("it's in use")
-    for question in edition.list_questions(user.edition.sections) {
-      add_question(edit topics.get_or_insert(question.name, []), question, number)
+fn Summary.add_question(edit self, question: Question, number: edition.Number) {
+  proved require @counted.is_empty()
+
+  claim @asked == old @asked + [Asked { number, question }] and @counted.is_empty()
+
+  add_question(edit @topics.get_or_insert(question.name, []), question, number)
+  @asked = proof_only(@asked + [Asked { number, question }])
+}
+
+fn Summary.count(edit self, cell: Cell, number: edition.Number) {
+  proved require every asked in @asked {
+    if asked.number == number and asked.question.name == cell.question.name {
+      asked.question == cell.question
     }
   }
 
-  topics
+  claim @counted == old @counted + [cell] and @asked == old @asked
+
+  proof one_more_cell(@counted, cell)
+  edit named = @topics.get(cell.question.name) else panic("each question has a topic")
+  edit topic =
+    named.first_where(each => each.editions.has(number)) else panic("each of its editions has one")
+  prove is_about(cell.question, topic.name, topic.options)
+  spec answers = answers_about(topic.name, topic.options, @counted)
+  prove topic.tally.counts(answers)
+  topic.tally.add(cell.answer)
+  prove topic.tally.counts(answers + [cell.answer])
+  prove topic.counts(@counted + [cell])
+  prove every other in named { other.counts(@counted + [cell]) }
+  @counted = proof_only(@counted + [cell])
+}
+
+spec fn asks(survey: Survey, asked: Asked) -> Bool {
+  survey.edition.number == asked.number
+    and questions_in(survey.edition.sections).has(asked.question)
+}
+
+fn Summary.add_edition(edit self, edition: Edition) {
+  proved require @counted.is_empty()
+
+  spec added =
+    questions_in(edition.sections).map(question => Asked { number: edition.number, question })
+  claim @asked == old @asked + added and @counted.is_empty()
+
+  for at, question in list_questions(edition.sections) {
+    invariant @asked == old @asked + added[..at] and @counted.is_empty()
+
+    @add_question(question, edition.number)
+  }
+}
+
+// Returns empty topics, for the editions that these surveys use.
+fn topics_of(surveys: [Survey]) -> Summary {
+  proved require share_editions(surveys)
+
+  claim result.counted.is_empty()
+  claim every asked in result.asked {
+    any survey in surveys { asks(survey, asked) }
+  }
+
+  claim every survey in surveys { has_questions_of(survey.edition, result.asked) }
+
+  var summary = Summary {}
+  numbers = Set.of(surveys.map(each => each.edition.number)).keys().sorted()
+  prove every survey in surveys { numbers.has(survey.edition.number) }
+  for at, number in numbers {
+    invariant summary.counted.is_empty()
+    invariant every asked in summary.asked {
+      any survey in surveys { asks(survey, asked) }
+    }
+
+    invariant every survey in surveys {
+      if numbers[..at].has(survey.edition.number) {
+        has_questions_of(survey.edition, summary.asked)
+      }
+    }
+
+    user = surveys.first_where(each => each.edition.number == number) else panic("it's in use")
+    summary.add_edition(user.edition)
+  }
+
+  summary
+}
+
+spec fn has_questions_of(edition: Edition, all: [Asked]) -> Bool {
+  every question in questions_in(edition.sections) {
+    all.has(Asked { number: edition.number, question })
+  }
+}
+
+fn Summary.count_survey(edit self, survey: Survey) {
+  proved require every asked in @asked {
+    if asked.number == survey.edition.number { asks(survey, asked) }
+  }
+
+  claim @counted == old @counted + cells_in(survey) and @asked == old @asked
+
+  proof cells_have_questions(survey.edition.sections, survey.responses)
+  for at, cell in survey.cells() {
+    invariant @counted == old @counted + cells_in(survey)[..at] and @asked == old @asked
+
+    @count(cell, survey.edition.number)
+  }
+}
+
+fn Summary.list(self) -> List<Topic> {
+  claim result.all_distinct(topic => (topic.name, topic.options))
+  claim every topic in result { topic.lists_only(@asked) and topic.counts(@counted) }
+  claim every asked in @asked {
+    any topic in result { topic.lists(asked) }
+  }
+
+  var all = List<Topic>()
+  for _, named in @topics {
+    invariant all.all_distinct(topic => (topic.name, topic.options))
+    invariant every topic in all {
+      not _rest.has(topic.name) and topic.lists_only(@asked) and topic.counts(@counted)
+    }
+
+    invariant every asked in @asked {
+      _rest.has(asked.question.name) or any topic in all { topic.lists(asked) }
+    }
+
+    all.extend(named)
+  }
+
+  all
+}
+
+// Each question of each survey has one topic, which lists its edition. A topic lists no other
+// editions, and counts just its own answers.
+pub spec fn sum_up(topics: [Topic], surveys: [Survey]) -> Bool {
+  topics.all_distinct(topic => (topic.name, topic.options))
+    and every survey in surveys {
+      every question in questions_in(survey.edition.sections) {
+        any topic in topics {
+          topic.lists(Asked { number: survey.edition.number, question })
+        }
+      }
+    }
+    and every topic in topics {
+      topic.counts(surveys.flat_map(cells_in)) and topic.is_asked_in(surveys)
+    }
+}
+
+spec fn Topic.is_asked_in(self, surveys: [Survey]) -> Bool {
+  not @editions.is_empty() and every number in @editions {
+    any survey in surveys {
+      survey.edition.number == number and any question in questions_in(survey.edition.sections) {
+        is_about(question, @name, @options)
+      }
+    }
+  }
 }
 
 pub fn summarize(surveys: [Survey]) -> List<Topic> {
-  var topics = topics_of(surveys)
-  for survey in surveys {
-    for cell in survey.cells() {
-      edit named = topics.get(cell.question.name) else panic("each question has a topic")
-      edit topic = named.first_where(each => each.editions.has(survey.edition.number))
-        else panic("each of its editions has one")
-      topic.tally.add(cell.answer)
-    }
+  proved require share_editions(surveys)
+
+  claim sum_up(result, surveys)
+
+  var summary = topics_of(surveys)
+  spec asked = summary.asked
+  for at, survey in surveys {
+    invariant summary.counted == surveys[..at].flat_map(cells_in) and summary.asked == asked
+
+    summary.count_survey(survey)
   }
 
-  topics.values().flat_map(named => named)
+  summary.list()
 }

@@ -78,4 +78,21 @@ pub proof fn decodes_what_was_sent(
   }
 }
 
-pub fn Survey.cells(self) -> List<Cell> { answers.cells(@edition, @responses) }
+pub spec fn cells_in(survey: Survey) -> [Cell] {
+  answers.cells_of(survey.edition.sections, survey.responses)
+}
+
+pub fn Survey.cells(self) -> List<Cell> {
+  claim result == cells_in(self)
+
+  answers.cells(@edition, @responses)
+}
+
+// True if surveys that name the same edition were read with the same one.
+pub spec fn share_editions(surveys: [Survey]) -> Bool {
+  every a in surveys {
+    every b in surveys {
+      if a.edition.number == b.edition.number { a.edition == b.edition }
+    }
+  }
+}

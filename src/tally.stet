@@ -14,9 +14,19 @@ pub type Tally {
   // The options share out the answers, and nothing else.
   claim @chosen.is_empty() or @chosen.sum() == @answered
 
+pub spec fn Tally.counts(self, answers: [Answer]) -> Bool {
+  @answered == answers.count(answer => answer is :answered(_))
+    and @refused == answers.count(answer => answer is :refused)
+    and @skipped == answers.count(answer => answer is :skipped)
+    and @lost == answers.count(answer => answer is :lost)
+    and every option, count in @chosen {
+      count == answers.count(answer => answer is :answered(value) and value.code == option)
+    }
+}
+
 pub fn Tally.new(option_count: Size) -> Tally {
   claim result.answered == result.refused == result.skipped == result.lost == 0
-  claim result.chosen.size == option_count
+  claim result.chosen.size == option_count and result.counts([])
 
   Tally { chosen: List.filled(option_count, 0) }
 }
