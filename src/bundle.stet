@@ -80,7 +80,14 @@ pub fn Bundle.messages(self) -> List<Text> {
 
 pub data Request { part: Int, gap: Gap }
 
+pub spec fn gaps_in(slots: [Slot]) -> [Request] {
+  range_list(0, slots.size)
+    .filter_map(at => if slots[at] is :empty(gap) { Request { part: at + 1, gap } } else { none })
+}
+
 pub fn Bundle.requests(self) -> List<Request> {
+  claim result == gaps_in(@slots)
+
   // Every part that's lacking is asked for, and no other.
   claim every at, slot in @slots {
     if slot is :empty(gap) { result.has(Request { part: at + 1, gap }) }

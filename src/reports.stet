@@ -1,11 +1,12 @@
 // What the commands print, as CSV.
 import ./answers { Cell }
-import ./bundle { Bundle, SurveyId }
+import ./bundle { Bundle, Request, SurveyId, gaps_in }
 import ./compare { Comparison }
 import ./edition { in_words }
 import ./sheet { Row, Sheet, row_about }
-import ./summary { Topic }
+import ./summary { Topic, sum_up }
 import ./survey { Survey, cells_in, share_editions }
+import ./tally { tenths_of }
 
 // The status has its own column, so that no text that a monitor types can pass for one.
 fn status_and_value(cell: Cell) -> (Text, Text) {
@@ -60,26 +61,75 @@ pub fn answer_table(surveys: [Survey]) -> Sheet {
   out
 }
 
+spec fn topic_row(topic: Topic, option: [u8], count: [u8], percent: [u8]) -> Row {
+  editions = topic.editions.map(number => decimal(number)).join(" ")
+  tally = topic.tally
+  [
+    topic.name.bytes,
+    editions,
+    option,
+    count,
+    percent,
+    decimal(tally.answered),
+    decimal(tally.refused),
+    decimal(tally.skipped),
+    decimal(tally.lost),
+  ]
+}
+
+spec fn option_row(topic: Topic, at: Int) -> Row {
+  count = topic.tally.chosen.get(at) else 0
+  answered = topic.tally.answered
+  percent: [u8] = if answered == 0 { "" } else { fixed_point_text(tenths_of(count, answered), 1) }
+  topic_row(topic, topic.options.get(at) else "", decimal(count), percent)
+}
+
+// A choice has a row for each option. Any other question has one row, with no rate.
+spec fn topic_rows(topic: Topic) -> [Row] {
+  if topic.options.is_empty() { return [topic_row(topic, "", "", "")] }
+  range_list(0, topic.options.size).map(at => option_row(topic, at))
+}
+
 fn write_topic_row(edit out: Sheet, topic: Topic, option: Text, count: Text, percent: Text) {
+  claim out.rows == old out.rows + [topic_row(topic, option, count, percent)]
+
   editions = topic.editions.map(number => "{number}").join(" ")
   tally = topic.tally
   counts = [tally.answered, tally.refused, tally.skipped, tally.lost].map(total => "{total}")
   out.add([topic.name, editions, option, count, percent] + counts)
 }
 
-// A choice has a row for each option. Any other question has one row, with no rate.
+fn write_topic(edit out: Sheet, topic: Topic) {
+  claim out.rows == old out.rows + topic_rows(topic)
+
+  if topic.options.is_empty() {
+    write_topic_row(edit out, topic, "", "", "")
+    return
+  }
+
+  for at, option in topic.options {
+    invariant out.rows == old out.rows + topic_rows(topic)[..at]
+
+    percent = if topic.tally.rate(at) is some(rate) { "{rate}" } else { "" }
+    write_topic_row(edit out, topic, option, "{topic.tally.chosen[at]}", percent)
+  }
+}
+
 pub fn rates(surveys: [Survey]) -> Sheet {
   proved require share_editions(surveys)
+
+  claim any topics: List<Topic> {
+    sum_up(topics, surveys) and result.rows == topics.flat_map(topic_rows)
+  }
 
   var out = Sheet([
     "question", "editions", "option", "count", "percent", "answered", "refused", "skipped", "lost",
   ])
-  for topic in summary.summarize(surveys) {
-    if topic.options.is_empty() { write_topic_row(edit out, topic, "", "", "") }
-    for at, option in topic.options {
-      percent = if topic.tally.rate(at) is some(rate) { "{rate}" } else { "" }
-      write_topic_row(edit out, topic, option, "{topic.tally.chosen[at]}", percent)
-    }
+  topics = summary.summarize(surveys)
+  for at, topic in topics {
+    invariant out.rows == topics[..at].flat_map(topic_rows)
+
+    write_topic(edit out, topic)
   }
 
   out
@@ -101,10 +151,32 @@ pub fn comparisons(compared: [(SurveyId, Comparison)]) -> Sheet {
   out
 }
 
+spec fn request_row(bundle: Bundle, request: Request) -> Row {
+  reason: [u8] = match request.gap {
+    :missing => "missing"
+    :damaged => "damaged"
+    :conflict => "conflict"
+  }
+
+  row_about(bundle.id, [signed_decimal(request.part), decimal(bundle.slots.size), reason])
+}
+
+spec fn request_rows(bundle: Bundle) -> [Row] {
+  gaps_in(bundle.slots).map(request => request_row(bundle, request))
+}
+
 pub fn requests(bundles: [Bundle]) -> Sheet {
+  // Each part that's lacking is listed once, and no other is.
+  claim result.rows == bundles.flat_map(request_rows)
+
   var out = Sheet(["sender", "survey", "edition", "part", "parts", "reason"])
-  for bundle in bundles {
-    for request in bundle.requests() {
+  for at, bundle in bundles {
+    invariant out.rows == bundles[..at].flat_map(request_rows)
+
+    spec before = out.rows
+    for index, request in bundle.requests() {
+      invariant out.rows == before + request_rows(bundle)[..index]
+
       out.add_about(bundle.id, ["{request.part}", "{bundle.slots.size}", request.gap.name])
     }
   }

@@ -60,6 +60,13 @@ pub fn Tally.add(edit self, answer: Answer) {
   }
 }
 
+// A share in tenths of a percent, with a half rounded up.
+pub spec fn tenths_of(count: Int, total: Int) -> Int {
+  require total > 0
+
+  (count * 1000).floor_div(total) + if 2 * (count * 1000).floor_mod(total) >= total { 1 } else { 0 }
+}
+
 // Returns the share of the answers that chose this option, with a half rounded up. A question that
 // nobody answered has no rate, which isn't the same as 0%.
 pub fn Tally.rate(self, option: Size) -> Percent? {
@@ -73,7 +80,8 @@ pub fn Tally.rate(self, option: Size) -> Percent? {
   }
 
   claim if result is some(percent) { 0 <= percent.units <= 1000 }
+  claim if result is some(percent) { percent.units == tenths_of(@chosen[option], @answered) }
 
   if @answered == 0 { return none }
-  Percent.units((@chosen[option] * 2000 + @answered) / (@answered * 2))
+  Percent.units(Int((i128(@chosen[option]) * 2000 + @answered) / (@answered * 2)))
 }
