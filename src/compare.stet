@@ -1,11 +1,11 @@
 // Checks a complete survey against the old unpacker, and against its own messages.
 import ./answers { Cell }
 import ./bundle { Bundle }
-import ./edition { Edition }
+import ./edition { Edition, in_words }
 import ./message
 import ./old_unpacker { OldUnpacker, Reading, Reply }
 import ./pack { pack }
-import ./survey { Survey }
+import ./survey { Survey, cells_in }
 import ./unpack
 
 pub type Agreement = same | different(detail: Text) | both_reject(detail: Text)
@@ -14,6 +14,20 @@ pub type Agreement = same | different(detail: Text) | both_reject(detail: Text)
 pub data Comparison { agreement: Agreement, repacks: Bool? }
 
 pub fn Comparison.is_clean(self) -> Bool { @agreement is :same and @repacks == true }
+
+spec fn says(reply: Reply, cell: Cell) -> Bool {
+  reply.question == cell.question.name and reply.entry == cell.entry and match cell.answer {
+    :answered(value) => reply.value is some(text) and text == in_words(cell.question, value)
+    :refused => reply.value is none
+    :skipped | :lost => false
+  }
+}
+
+// True if the replies are the table's answers and refusals, in order, and nothing else.
+spec fn say_the_same(replies: [Reply], cells: [Cell]) -> Bool {
+  asked = cells.filter(cell => cell.answer is not :skipped)
+  replies.size == asked.size and every at, reply in replies { says(reply, asked[at]) }
+}
 
 // The old unpacker leaves out a skipped question.
 fn reply_of(cell: Cell) -> Reply? {
@@ -25,6 +39,19 @@ fn reply_of(cell: Cell) -> Reply? {
   }
 
   Reply { question: cell.question.name, entry: cell.entry, value }
+}
+
+fn replies_of(cells: [Cell]) -> List<Reply> {
+  claim say_the_same(result, cells)
+
+  var replies = List<Reply>()
+  for at, cell in cells {
+    invariant say_the_same(replies, cells[..at])
+
+    if reply_of(cell) is some(reply) { replies.push(reply) }
+  }
+
+  replies
 }
 
 fn describe(reply: Reply?) -> Text {
@@ -57,12 +84,25 @@ fn repacks(decoded: Survey, messages: [Text]) -> Bool {
 
 // The bundle has to be complete.
 pub fn compare(bundle: Bundle, editions: [Edition]) -> Comparison {
+  // The old unpacker is given this survey's messages, and the file of the edition that it names.
+  claim before OldUnpacker.unpack(json, texts) {
+    texts == bundle.messages()
+      and any each in editions { each.number == bundle.id.label.edition and each.json == json }
+  }
+
+  // The verdict is `same` only if it gave just the answers that the table shows.
+  claim if succeeds and result.agreement is :same {
+    any OldUnpacker.unpack(_, _) returned :replies(replies) {
+      say_the_same(replies, cells_in(survey.decode(bundle, editions)))
+    }
+  }
+
   messages = bundle.messages()
   theirs = OldUnpacker.unpack(survey.edition_of(bundle, editions).json, messages)
   decoded = survey.decode(bundle, editions) catch unpack.Misfit(misfit) {
     return Comparison { agreement: agreement(:rejected("{misfit}"), theirs), repacks: none }
   }
 
-  ours = Reading.replies(decoded.cells().filter_map(reply_of))
+  ours = Reading.replies(replies_of(decoded.cells()))
   Comparison { agreement: agreement(ours, theirs), repacks: repacks(decoded, messages) }
 }

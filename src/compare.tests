@@ -51,3 +51,12 @@ test "a survey that only one of them rejects is a difference" {
   expect compared("0").agreement
     == :different("only new rejects it: it ends before the edition's last question")
 }
+
+test "a survey doesn't pass if its messages aren't the ones that it repacks to" {
+  var bundle = bundle_of(samples.first(), "0100010000")
+  reading = OldUnpacker.unpack(samples.first_json, bundle.messages())
+  bundle.slots[0] =
+    :received(Part { characters: bundle.characters(), text: "WP01 BS9AF9 1/1 0100010000 RZ2" })
+  OldUnpacker.unpack.answer_next(reading)
+  expect compare(bundle, [samples.first()]) == Comparison { agreement: :same, repacks: false }
+}

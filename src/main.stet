@@ -1,7 +1,7 @@
 import cli
 import io
 import system
-import ./bundle { Bundle, Joiner, SurveyId }
+import ./bundle { Bundle, Joiner, SurveyId, are_all_received }
 import ./compare { Comparison, compare }
 import ./edition { Edition }
 import ./edition_file
@@ -103,10 +103,24 @@ fn report_on(inboxes: [cli.File], options: Options, report: fn([Survey]) -> Shee
   Outcome { output: report(decoded.surveys), needs_attention: decoded.has_left_out }
 }
 
-fn compare_all(inboxes: [cli.File], options: Options) -> Outcome {
-  editions = read_editions(options.editions)
-  var compared = List<(SurveyId, Comparison)>(), needs_attention = false
-  for bundle in read_inboxes(inboxes) {
+data Compared { comparisons: List<(SurveyId, Comparison)>, needs_attention: Bool }
+
+fn compare_each(bundles: [Bundle], editions: [Edition]) -> Compared {
+  // Nothing needs attention only if every complete survey was compared, and passed.
+  claim if not result.needs_attention {
+    result.comparisons.map(each => each.0)
+        == bundles.filter(bundle => are_all_received(bundle.slots)).map(bundle => bundle.id)
+      and every (_, comparison) in result.comparisons {
+        comparison.agreement is :same and comparison.repacks == true
+      }
+  }
+
+  claim every (id, comparison) in result.comparisons {
+    any compare(bundle, _) returned found { bundle.id == id and found == comparison }
+  }
+
+  var comparisons = List<(SurveyId, Comparison)>(), needs_attention = false
+  for bundle in bundles {
     if not bundle.is_complete() { continue }
     comparison = compare(bundle, editions) catch e {
       warn_left_out(bundle.id, "{e}")
@@ -115,10 +129,19 @@ fn compare_all(inboxes: [cli.File], options: Options) -> Outcome {
     }
 
     if not comparison.is_clean() { needs_attention = true }
-    compared.push((bundle.id, comparison))
+    comparisons.push((bundle.id, comparison))
   }
 
-  Outcome { output: reports.comparisons(compared), needs_attention }
+  Compared { comparisons, needs_attention }
+}
+
+fn compare_all(inboxes: [cli.File], options: Options) -> Outcome {
+  editions = read_editions(options.editions)
+  compared = compare_each(read_inboxes(inboxes), editions)
+  Outcome {
+    output: reports.comparisons(compared.comparisons),
+    needs_attention: compared.needs_attention,
+  }
 }
 
 fn run(command: Command) -> Outcome {
