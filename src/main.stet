@@ -1,7 +1,7 @@
 import cli
 import io
 import system
-import ./bundle { Bundle, Joiner, SurveyId, are_all_received }
+import ./bundle { Bundle, Joiner, SurveyId, are_all_received, has_any_intact }
 import ./compare { Comparison, compare }
 import ./edition { Edition }
 import ./edition_file
@@ -78,7 +78,21 @@ data Outcome { output: Sheet, needs_attention: Bool }
 
 data Decoded { surveys: List<Survey>, has_left_out: Bool }
 
+spec fn survey_of(bundle: Bundle, editions: [Edition]) -> Survey? {
+  if has_any_intact(bundle.slots) and survey.decode(bundle, editions) returns decoded {
+    decoded
+  } else {
+    none
+  }
+}
+
 fn decode_all(bundles: [Bundle], editions: [Edition]) -> Decoded {
+  // Each survey that has arrived is reported on once, or else the exit code says so.
+  claim result.surveys == bundles.filter_map(bundle => survey_of(bundle, editions))
+  claim result.has_left_out == any bundle in bundles {
+    has_any_intact(bundle.slots) and survey_of(bundle, editions) is none
+  }
+
   claim every each in result.surveys { editions.has(each.edition) }
 
   var surveys = List<Survey>(), has_left_out = false
