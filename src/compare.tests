@@ -43,6 +43,19 @@ test "the first difference is named" {
     == :different("new has visited = 2020-01-02, and old has nothing more")
 }
 
+test "a difference inside a group names its entry" {
+  bundle = bundle_of(samples.first(), "01000101" + "30" + "00")
+  :replies(replies) =
+    OldUnpacker.unpack(samples.first_json, bundle.messages()) else panic("it's valid")
+  OldUnpacker.unpack.answer_next(:replies(replies.map(reply => Reply {
+    ..reply,
+    entry: reply.entry.map(number => number + 1),
+  })))
+
+  expect compare(bundle, [samples.first()]).agreement
+    == :different("new has people 1 = 4, and old has people 2 = 4")
+}
+
 test "a survey that only one of them rejects is a difference" {
   OldUnpacker.unpack.answer_next(:rejected("no"))
   expect compared("0100010000").agreement == :different("only old rejects it: no")

@@ -61,7 +61,20 @@ test "a test has to fit its question" {
     == "days_down: its test doesn't fit the answers to status"
 }
 
+test "a test may be about a group's size, but not about a date" {
+  text = samples.first_json.replace_first(
+    `300}`,
+    `300, "when": [{"question": "households", "at_most": 2}]}`,
+  )
+  expect parse(text).sections[7].question.when
+    == [Test { source: :section(6), accepted: :between(0, 2) }]
+  expect problem_after(`"question": "days_down"`, `"question": "visited"`)
+    == "mechanic_called: its test doesn't fit the answers to visited"
+}
+
 test "other mistakes are refused" {
+  expect problem_after(`"number", "min": 1, "max": 40000`, `"group", "max": 3, "questions": []`)
+    == "well: it has no questions"
   expect problem_after(`"name": "fee"`, `"name": "well"`) == "well: two questions have this name"
   expect problem_after(`"pipe"`, `"pump"`) == "fault: an option is repeated"
   expect problem_after(`["no", "yes"]`, `[]`) == "mechanic_called: it has no options"

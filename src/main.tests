@@ -145,8 +145,31 @@ test "a survey that can't be decoded is named and left out, and the rest are kep
   })
 }
 
+test "parts are joined across inboxes, but only with their own sender's and survey's"
+    with scenarios {
+  with_tool(() => {
+    (a, b) = ("a".repeat(200), "b".repeat(200))
+    first = message.split(1, "010001005K{a}")
+    second = message.split(1, "011001005K{b}")
+    write_file("monday.csv", concat(["sender,text\nann,", first[1], "\nann,", second[1], "\n"]))
+    write_file("tuesday.csv", concat(["sender,text\nbob,", second[0], "\nann,", first[0], "\n"]))
+
+    table = rows_of("table -e editions monday.csv tuesday.csv")
+    expect rows_about(",well,", table) == ["well,,answered,37", "well,,lost,", "well,,answered,38"]
+    expect rows_about("remarks", table)
+      == ["remarks,,answered,{a}", "remarks,,lost,", "remarks,,lost,"]
+
+    code = message.survey_code("011001005K{b}")
+    expect rows_of("resend monday.csv tuesday.csv")[1..]
+      == ["ann,{code},1,1,2,missing", "bob,{code},1,2,2,missing"]
+  })
+}
+
 test "a mistake in the editions stops the command" with scenarios {
   with_tool(() => {
+    write_file("latin/1.json", concat(["caf", [0xe9]]))
+    unreadable = run_command("table -e latin inbox.csv")
+    expect unreadable.exit_code == 2 and unreadable.stderr.contains("latin/1.json")
     expect run_command("table -e none inbox.csv") == refusal("none: no such file or folder")
     write_file("editions/copy.json", samples.first_json)
     expect run_command("table -e editions inbox.csv")

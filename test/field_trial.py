@@ -134,14 +134,14 @@ for number in range(1, 100):
     pathlib.Path(f"editions/{number}.json").write_text(json.dumps(editions[number]))
 
 inbox, table, requests, compared = [], [], [], []
-for monitor in range(2000):
-    edition = editions[monitor % 99 + 1]
+for count in range(2000):
+    edition = editions[count % 99 + 1]
     answers = fill_in(edition["questions"], {})
     packed = wellpack.pack(edition, answers)
     if len(packed) > 99 * 138:
         continue  # The phone refuses to send it.
     messages = wellpack.split(edition, packed)
-    survey = [f"+2547{monitor:08}", messages[0].split()[1], str(edition["edition"])]
+    survey = [f"+2547{count % 50:08}", messages[0].split()[1], str(edition["edition"])]
 
     fates = rng.choices(["intact", "missing", "damaged"], [3 * len(messages), 1, 1], k=len(messages))
     for message, fate in zip(messages, fates):
