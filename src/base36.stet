@@ -30,8 +30,6 @@ pub fn width(number: Size) -> Size {
 
   var digits = 1, left = number
   while left >= 36 {
-    invariant digits + digits_needed(left) == digits_needed(number) + 1
-
     left /= 36
     digits += 1
   }
@@ -45,16 +43,6 @@ fn digit_value(character: u8) -> Int? {
     '0'..='9' => Int(character - '0')
     'A'..='Z' => Int(character - 'A') + 10
     else => none
-  }
-}
-
-proof fn more_digits_are_larger(digits: [u8], count: Int) {
-  require are_digits(digits), 0 <= count <= digits.size
-
-  claim 0 <= value_of(digits[..count]) <= value_of(digits)
-
-  if digits.size > 0 {
-    more_digits_are_larger(digits[..digits.size - 1], min(count, digits.size - 1))
   }
 }
 
@@ -77,8 +65,7 @@ pub fn parse(digits: [u8], largest: Size) -> Size? {
   claim (result is not none) == (are_digits(digits) and value_of(digits) <= largest)
 
   var number = 0
-  for at, character in digits {
-    proof if are_digits(digits) { more_digits_are_larger(digits, at + 1) }
+  for character in digits {
     number = number * 36 + try digit_value(character)
     if number > largest { return none }
   }

@@ -258,24 +258,10 @@ fn drop_echoes(edit bundles: List<Bundle>) {
 pub fn Joiner.finish(take self) -> List<Bundle> {
   claim are_joined(result, @deliveries)
 
-  spec deliveries = @deliveries
   spec entries = @slots.entry_list()
   var bundles = List<Bundle>()
   for id, slots in take @slots { bundles.push(check_code(id, slots)) }
   prove bundles.size == entries.size
-  prove every at, bundle in bundles {
-    bundle.id == entries[at].key and is_joined(bundle, deliveries)
-  }
-
-  prove bundles.all_distinct(bundle => bundle.id)
-  prove every bundle in bundles {
-    is_mentioned(bundle.id, deliveries)
-      and has_any_intact(bundle.slots) == has_any_intact(slots_for(deliveries, bundle.id))
-  }
-
-  prove every each in deliveries {
-    any bundle in bundles { bundle.id == each.id }
-  }
 
   drop_echoes(edit bundles)
   bundles
@@ -328,8 +314,6 @@ pub proof fn joins_what_was_sent(bundle: Bundle, deliveries: [Delivery], whole: 
   slots = slots_for(deliveries, bundle.id)
   prove every at, slot in slots {
     holds_what_was_sent(slot, bundle.id, at + 1, whole, deliveries)
-  } by {
-    slot_holds_what_was_sent(bundle.id, at + 1, whole, deliveries)
   }
 
   first_gap = slots.find_where(slot => slot is :empty(_)) else slots.size

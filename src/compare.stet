@@ -45,9 +45,7 @@ fn replies_of(cells: [Cell]) -> List<Reply> {
   claim say_the_same(result, cells)
 
   var replies = List<Reply>()
-  for at, cell in cells {
-    invariant say_the_same(replies, cells[..at])
-
+  for cell in cells {
     if reply_of(cell) is some(reply) { replies.push(reply) }
   }
 

@@ -108,8 +108,6 @@ fn write_topic(edit out: Sheet, topic: Topic) {
   }
 
   for at, option in topic.options {
-    invariant out.rows == old out.rows + topic_rows(topic)[..at]
-
     percent = if topic.tally.rate(at) is some(rate) { "{rate}" } else { "" }
     write_topic_row(edit out, topic, option, "{topic.tally.chosen[at]}", percent)
   }

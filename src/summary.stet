@@ -109,11 +109,7 @@ fn Summary.add_edition(edit self, edition: Edition) {
     questions_in(edition.sections).map(question => Asked { number: edition.number, question })
   claim @asked == old @asked + added and @counted.is_empty()
 
-  for at, question in list_questions(edition.sections) {
-    invariant @asked == old @asked + added[..at] and @counted.is_empty()
-
-    @add_question(question, edition.number)
-  }
+  for question in list_questions(edition.sections) { @add_question(question, edition.number) }
 }
 
 // Returns empty topics, for the editions that these surveys use.
@@ -131,11 +127,6 @@ fn topics_of(surveys: [Survey]) -> Summary {
   numbers = Set.of(surveys.map(each => each.edition.number)).keys().sorted()
   prove every survey in surveys { numbers.has(survey.edition.number) }
   for at, number in numbers {
-    invariant summary.counted.is_empty()
-    invariant every asked in summary.asked {
-      any survey in surveys { asks(survey, asked) }
-    }
-
     invariant every survey in surveys {
       if numbers[..at].has(survey.edition.number) {
         has_questions_of(survey.edition, summary.asked)
@@ -163,11 +154,7 @@ fn Summary.count_survey(edit self, survey: Survey) {
   claim @counted == old @counted + cells_in(survey) and @asked == old @asked
 
   proof cells_have_questions(survey.edition.sections, survey.responses)
-  for at, cell in survey.cells() {
-    invariant @counted == old @counted + cells_in(survey)[..at] and @asked == old @asked
-
-    @count(cell, survey.edition.number)
-  }
+  for cell in survey.cells() { @count(cell, survey.edition.number) }
 }
 
 fn Summary.list(self) -> List<Topic> {
@@ -179,7 +166,6 @@ fn Summary.list(self) -> List<Topic> {
 
   var all = List<Topic>()
   for _, named in @topics {
-    invariant all.all_distinct(topic => (topic.name, topic.options))
     invariant every topic in all {
       not _rest.has(topic.name) and topic.lists_only(@asked) and topic.counts(@counted)
     }

@@ -95,20 +95,6 @@ spec fn ends_wrongly(sections: [Section], characters: [u8], is_complete: Bool) -
   }
 }
 
-proof fn answer_is_not_bad(
-  question: Question,
-  taken: Branch,
-  true_taken: Branch,
-  start: [u8],
-  whole: [u8],
-  truth: Answer,
-) {
-  require start.is_prefix_of(whole), taken is :unknown or taken == true_taken
-  require truth is not :lost, reads_answer(question, true_taken, whole, truth)
-
-  claim not is_bad_answer(question, taken, start)
-}
-
 proof fn entry_goes_on(
   members: [Question],
   earlier: [Response],
@@ -131,14 +117,6 @@ proof fn entry_goes_on(
     entry_goes_on(members, earlier, true_earlier, start, whole, entry, truth[..last])
   } else if reads_entry(members, earlier, start, entry) {
     entry_is_not_guessed(members, earlier, true_earlier, start, whole, entry, truth[..last])
-    answer_is_not_bad(
-      members[last],
-      branch_rule(members[last], earlier, entry),
-      branch_rule(members[last], true_earlier, truth[..last]),
-      after_entry(members, start, entry),
-      after_entry(members, whole, truth[..last]),
-      truth[last],
-    )
   }
 }
 
@@ -188,14 +166,6 @@ proof fn response_is_not_bad(
 
   question = section.question
   taken = branch_rule(question, earlier, [])
-  answer_is_not_bad(
-    question,
-    taken,
-    branch_rule(question, true_earlier, []),
-    start,
-    whole,
-    truth.answer,
-  )
   prove every answer: Answer {
     every entries: List<List<Answer>> {
       not response_stops_after(section, earlier, start, answer, entries)
@@ -203,7 +173,6 @@ proof fn response_is_not_bad(
   } by {
     if reads_answer(question, taken, start, answer)
         and entries.size < entry_count(question, answer) {
-      prove answer == truth.answer
       group_goes_on(
         section.members,
         earlier,
@@ -256,7 +225,6 @@ proof fn survey_is_not_refused(sections: [Section], start: [u8], truth: [Respons
   claim not ends_wrongly(sections, start, start == whole)
 
   responses_read_back(sections, truth, [])
-  prove every response in truth { not has_lost(response) }
   prove every responses: List<Response> { not survey_stops_after(sections, start, responses) } by {
     if responses.size < sections.size { survey_goes_on(sections, start, whole, responses, truth) }
   }
