@@ -31,20 +31,33 @@ spec fn Topic.lists(self, asked: Asked) -> Bool {
   is_about(asked.question, @name, @options) and @editions.has(asked.number)
 }
 
-spec fn Topic.lists_only(self, all: [Asked]) -> Bool {
+spec fn Topic.is_asked_in(self, surveys: [Survey]) -> Bool {
   not @editions.is_empty() and every number in @editions {
-    any asked in all {
-      asked.number == number and is_about(asked.question, @name, @options)
+    any survey in surveys {
+      survey.edition.number == number and any question in questions_in(survey.edition.sections) {
+        is_about(question, @name, @options)
+      }
     }
   }
 }
 
-spec fn are_topics_named(name: Text, named: [Topic], all: [Asked], cells: [Cell]) -> Bool {
-  named.all_distinct(topic => topic.options) and every topic in named {
-    topic.name == name and topic.lists_only(all) and topic.counts(cells)
-  }
+// Each question of each survey has one topic, which lists its edition. A topic lists no other
+// editions, and counts just its own answers.
+pub spec fn sum_up(topics: [Topic], surveys: [Survey]) -> Bool {
+  topics.all_distinct(topic => (topic.name, topic.options))
+    and every survey in surveys {
+      every question in questions_in(survey.edition.sections) {
+        any topic in topics {
+          topic.lists(Asked { number: survey.edition.number, question })
+        }
+      }
+    }
+    and every topic in topics {
+      topic.counts(surveys.flat_map(cells_in)) and topic.is_asked_in(surveys)
+    }
 }
 
+// The topics by name. For proofs alone, it also keeps the questions and the answers it was given.
 type Summary {
   topics: Map<Text, List<Topic>> = Map(),
   asked: ProofOnly<[Asked]> = proof_only([]),
@@ -97,11 +110,6 @@ fn Summary.count(edit self, cell: Cell, number: edition.Number) {
   @counted = proof_only(@counted + [cell])
 }
 
-spec fn asks(survey: Survey, asked: Asked) -> Bool {
-  survey.edition.number == asked.number
-    and questions_in(survey.edition.sections).has(asked.question)
-}
-
 fn Summary.add_edition(edit self, edition: Edition) {
   proved require @counted.is_empty()
 
@@ -140,12 +148,6 @@ fn topics_of(surveys: [Survey]) -> Summary {
   summary
 }
 
-spec fn has_questions_of(edition: Edition, all: [Asked]) -> Bool {
-  every question in questions_in(edition.sections) {
-    all.has(Asked { number: edition.number, question })
-  }
-}
-
 fn Summary.count_survey(edit self, survey: Survey) {
   proved require every asked in @asked {
     if asked.number == survey.edition.number { asks(survey, asked) }
@@ -178,32 +180,6 @@ fn Summary.list(self) -> List<Topic> {
   }
 
   all
-}
-
-// Each question of each survey has one topic, which lists its edition. A topic lists no other
-// editions, and counts just its own answers.
-pub spec fn sum_up(topics: [Topic], surveys: [Survey]) -> Bool {
-  topics.all_distinct(topic => (topic.name, topic.options))
-    and every survey in surveys {
-      every question in questions_in(survey.edition.sections) {
-        any topic in topics {
-          topic.lists(Asked { number: survey.edition.number, question })
-        }
-      }
-    }
-    and every topic in topics {
-      topic.counts(surveys.flat_map(cells_in)) and topic.is_asked_in(surveys)
-    }
-}
-
-spec fn Topic.is_asked_in(self, surveys: [Survey]) -> Bool {
-  not @editions.is_empty() and every number in @editions {
-    any survey in surveys {
-      survey.edition.number == number and any question in questions_in(survey.edition.sections) {
-        is_about(question, @name, @options)
-      }
-    }
-  }
 }
 
 pub fn summarize(surveys: [Survey]) -> List<Topic> {
