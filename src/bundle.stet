@@ -75,6 +75,11 @@ pub fn Bundle.characters(self) -> List<u8> {
 }
 
 pub fn Bundle.messages(self) -> List<Text> {
+  claim if are_all_received(@slots) {
+    result.size == @slots.size
+      and every at, slot in @slots { slot is :received(part) and part.text == result[at] }
+  }
+
   @slots.filter_map(slot => if slot is :received(part) { part.text } else { none })
 }
 

@@ -183,7 +183,9 @@ fn read_file(file: File, text: Str) -> Edition {
   // The edition has the file's questions, with their codes, and each test passes on just the
   // answers that the file says.
   claim if succeeds {
-    result.number == file.edition and result.sections.size == file.questions.size
+    result.number == file.edition
+      and result.json == text
+      and result.sections.size == file.questions.size
   }
 
   claim if succeeds {
