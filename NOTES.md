@@ -4,6 +4,7 @@
 - The spec gives no message format, questionnaire or inbox layout, so this project made them up. Real ones may differ.
 - Should a corrected survey replace the first one? Nothing in a message says that it's a correction, so for now both are counted.
 - Should a partial survey's answers count in the rates? They do, so a rate near the end of the questionnaire may rest on fewer surveys. Its `lost` column says how many fewer.
+- Should a damaged message be requested again if an intact one has the same sender and survey code, but another edition or count of parts? For now it isn't, since its header is the likelier to be wrong. That's an exception to rule 6 if one monitor really sent the same characters under two editions.
 
 ## Rules that must always hold
 1. A question that was skipped, one that was refused and one whose answer was lost are never shown or counted as each other, or as an answer.

@@ -29,17 +29,39 @@ To pack a survey as a monitor's phone does:
       python3 legacy/wellpack.py pack editions/1.json
 
 ## What's proved
-These hold for any edition and any characters, whenever the decoder accepts them. That it accepts every valid survey is only tested.
+These hold for any edition, any answers and any messages. The claims have their own account of FORMAT.md, down to the width of a code and the answers that pass a test, and don't use the code's. The numbers are those of the rules in NOTES.md.
 
-- **Nothing is guessed.** Only the parts before the first gap are read. Each answer, refusal and skip that's decoded from them is the same as in the whole survey, whatever the missing parts hold.
-- **The statuses stay apart.** A question is skipped just when one of its tests is known to fail, and refused just when it was asked and `*` was sent. A complete survey has nothing lost.
-- **A complete survey repacks** to the characters that were joined from its parts.
-- **Rates count only answers.** A tally counts each status as itself. A rate is an option's share of the answers, to the nearest 0.1%, and a refusal, a skip or a loss can't move it.
-- **A survey is read with the edition that it names.**
-- **Each of a survey's parts that's marked as lacking is requested,** and no other.
-- **The comparison's verdict is `same`** just when the two lists of answers are equal.
+**Editions.** An edition that's accepted has the questions and codes that its JSON gives, and each test passes on just the answers that the JSON says.
+
+**Messages and joining (3, 5, 6)**
+- A message is taken as intact just when it's exactly what a phone writes for one part, with the right size and check. No other message's characters are joined.
+- Each part goes in its own slot of its own sender's survey, whatever the order and the repeats, and whatever else arrives. A part is lacking just when no intact copy came, two copies differ, or the parts together don't give the survey's code.
+- `resend` has a row for each lacking part of each survey that a message named, and no others. The exception is a survey known only from damaged messages, if an intact one has the same sender and code.
+
+**Decoding (1, 3, 4, 5)**
+- **A valid survey is never refused,** whichever of its parts arrive. If they all do, it's read exactly as it was filled in. Decoding never panics, and always ends.
+- **Nothing is guessed.** Only the parts before the first gap are read, and each answer, refusal and skip that's shown is the monitor's own.
+- These two suppose that no message passes its check under a survey's header unless it was written for that survey. The check has three digits, so about one changed message in 46,656 would pass. The survey's code is a second check, but only once every part has come.
+- **The statuses stay apart.** A question is skipped just when one of its tests is known to fail, and refused just when it was asked and `*` was sent. It's lost only if the gap cuts off its answer or one that it depends on. A complete survey has nothing lost, and is accepted only if it's valid.
+- **A complete survey repacks** to the characters that were joined from its parts, and packing it always returns.
+- **A survey is read with the edition that it names.** Each one of which a part came intact is decoded once, or is flagged as left out.
+
+**Reports (1, 2, 7)**
+- `table` has one row for each answer, with its own survey, question, entry, status and value.
+- `rates` counts each answer once, as what it is, in the one tally for its question's name and options, and prints those counts. A rate is an option's share of the answers, to the nearest 0.1%, and a refusal, a skip or a loss can't move it.
+- `compare` gives the old unpacker a survey's own messages and edition, and prints `same` only if that returned just the table's answers and refusals, in order. The run is flagged unless every complete survey was compared, was the same and repacked.
+
+The proofs begin at a message's sender and text, and at an edition's parsed JSON. They end at a report's rows, as lists of cells, and at the flag that becomes the exit code. Apart from decoding and packing, they're about the calls that return: a bug that panicked would stop the command before it printed any rows.
+
+## What's checked at run time
+`compare` checks, on every complete survey, that the repacked messages are the original ones, headers and all.
 
 ## What's only tested
-Reading editions and inboxes, checking messages and sorting them into surveys, the width of a code and the codes that pass a test, turning codes into words and dates, giving each answer to the right tally, listing the answers for the comparison, and writing the CSV. So is all of the Python. `compare` also checks, on every complete survey, that the repacked messages are the original ones, headers and all.
+- Reading an inbox's CSV and an edition's JSON, and that a valid edition is accepted.
+- Finding the header in a damaged message. If that's missed, the part is still requested, as `missing`, unless nothing else of its survey came.
+- Writing the rows as CSV, with their headings, and the order of the surveys and of the rates.
+- That each command passes its inboxes to the right report, its warnings and its exit code.
+- That `compare` says `same` when the two do agree, and how it words a difference.
+- All of the Python.
 
-test/field_trial.py packs 2,000 surveys of 99 made-up editions with the old packer, then loses, repeats, cuts and shuffles the messages, and checks every row of every command against what was filled in. test/large.py runs 40,000 surveys, which take under a second to decode, and about 7 seconds to compare.
+test/field_trial.py packs 2,000 surveys of 99 made-up editions, from 50 senders, with the old packer, then loses, repeats, cuts and shuffles the messages, and checks every row of every command against what was filled in. test/large.py runs 40,000 surveys, which take under a second to decode, and about 7 seconds to compare.
