@@ -52,6 +52,15 @@ test "a part that comes in a later inbox is no longer requested" with scenarios 
   })
 }
 
+test "a damaged survey is requested, even if the same characters came under another edition"
+    with scenarios {
+  with_tool(() => {
+    (whole, cut) = (message.split(1, "0100010000")[0], message.split(3, "0100010000")[0])
+    write_file("two.csv", concat(["sender,text\nann,", whole, "\nann,", cut.first_items(20), "\n"]))
+    expect rows_of("resend two.csv")[1..] == ["ann,BS9AF9,3,1,1,damaged"]
+  })
+}
+
 test "a message that isn't UTF-8 is only set aside" with scenarios {
   with_tool(() => {
     write_file("odd.csv", concat(["sender,text\nann,caf", [0xe9], "\n"]))
