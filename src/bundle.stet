@@ -305,6 +305,36 @@ pub spec fn all_came_intact(id: SurveyId, deliveries: [Delivery]) -> Bool {
   every at in 0..id.label.part_count { came_intact(id, at + 1, deliveries) }
 }
 
+// True if no intact message has this survey's sender, edition and code but another count of parts,
+// as none does unless two different surveys have the same code.
+pub spec fn has_its_own_code(id: SurveyId, deliveries: [Delivery]) -> Bool {
+  every each in deliveries {
+    if each.part is not none
+        and each.id.sender == id.sender
+        and each.id.label.edition == id.label.edition
+        and each.id.label.code == id.label.code {
+      each.id == id
+    }
+  }
+}
+
+// No survey is forgotten. Once any message has named it, each part that hasn't come intact is
+// requested, whatever else has arrived.
+pub proof fn a_lacking_part_is_requested(
+  bundles: [Bundle],
+  deliveries: [Delivery],
+  id: SurveyId,
+  number: Int,
+) {
+  require are_joined(bundles, deliveries), is_mentioned(id, deliveries)
+  require has_its_own_code(id, deliveries)
+  require 1 <= number <= id.label.part_count, not came_intact(id, number, deliveries)
+
+  claim any bundle in bundles {
+    bundle.id == id and any request in bundle.requests() { request.part == number }
+  }
+}
+
 // What's joined is the start of what was sent, and is all of it just when every part came intact.
 pub proof fn joins_what_was_sent(bundle: Bundle, deliveries: [Delivery], whole: [u8]) {
   require is_joined(bundle, deliveries), were_sent(bundle.id, whole, deliveries)
