@@ -4,7 +4,6 @@
 - The spec gives no message format, questionnaire or inbox layout, so this project made them up. Real ones may differ.
 - Should a corrected survey replace the first one? Nothing in a message says that it's a correction, so for now both are counted.
 - Should a partial survey's answers count in the rates? They do, so a rate near the end of the questionnaire may rest on fewer surveys. Its `lost` column says how many fewer.
-- Should a damaged message be requested again if an intact one has the same sender and survey code, but another edition or count of parts? For now it isn't, since its header is the likelier to be wrong. That's an exception to rule 6 if one monitor really sent the same characters under two editions.
 
 ## Rules that must always hold
 1. A question that was skipped, one that was refused and one whose answer was lost are never shown or counted as each other, or as an answer.
@@ -19,7 +18,8 @@
 - Parts belong together if their sender, edition, survey code and count of parts are the same. Senders are compared as the gateway spells them, so +254 7… and 07… are two people.
 - A message that arrives twice counts once. So does a whole survey that one sender sends twice.
 - Spaces around a sender or a message are dropped.
-- A message that fails its check gives no answers, and a good copy replaces it whenever that arrives. A survey known only from damaged messages is in `resend` alone. One of which nothing arrived can't be listed.
+- A message that fails its check gives no answers, and a good copy replaces it whenever that arrives. But if the damage changed its edition or survey code, it can't be told from another survey's, so it's requested until someone removes it from the inbox.
+- A survey known only from damaged messages is in `resend` alone. One of which nothing arrived can't be listed.
 - If two copies of a part pass their checks and differ, that part is in conflict. If all the parts arrive but don't give the survey's code, they all are. A conflict counts as a gap, and lasts until someone removes the wrong message from the inbox.
 - After a gap, a question that the earlier answers rule out is still skipped. An answer that the gap cuts in two is lost whole.
 - A group whose size is refused, skipped or lost has no entries, so its questions add no rows and no counts.

@@ -36,7 +36,7 @@ These hold for any edition, any answers and any messages. The claims have their 
 **Messages and joining (3, 5, 6)**
 - A message is taken as intact just when it's exactly what a phone writes for one part, with the right size and check. No other message's characters are joined.
 - Each part goes in its own slot of its own sender's survey, whatever the order and the repeats, and whatever else arrives. A part is lacking just when no intact copy came, two copies differ, or the parts together don't give the survey's code.
-- `resend` has a row for each lacking part of each survey that a message named, and no others. The exception is a survey known only from damaged messages, if an intact one has the same sender and code.
+- `resend` has a row for each lacking part of each survey that a message named, and no others. The exception is a survey known only from damaged messages, if an intact one has the same sender, edition and code but another count of parts.
 
 **Decoding (1, 3, 4, 5)**
 - **A valid survey is never refused,** whichever of its parts arrive. If they all do, it's read exactly as it was filled in. Decoding never panics, and always ends.

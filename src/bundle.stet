@@ -5,6 +5,9 @@ import ./message { Header, Label }
 
 pub data SurveyId { sender: Text, label: Label }
 
+// What the reports call a survey. It leaves out the count of parts, which the characters decide.
+fn SurveyId.name(self) -> (Text, Int, Text) { (@sender, @label.edition, @label.code) }
+
 // `text` is the whole message that carried these characters.
 pub data Part { characters: List<u8>, text: Text }
 
@@ -154,12 +157,14 @@ pub spec fn is_mentioned(id: SurveyId, deliveries: [Delivery]) -> Bool {
   any each in deliveries { each.id == id }
 }
 
-// A survey that's known only from damaged messages may be another one with a damaged header.
+// A survey that's known only from damaged messages may be another one with a damaged count of
+// parts.
 pub spec fn stands_for(bundle: Bundle, id: SurveyId, deliveries: [Delivery]) -> Bool {
   if bundle.id == id { return true }
   has_any_intact(bundle.slots)
     and not has_any_intact(slots_for(deliveries, id))
     and bundle.id.sender == id.sender
+    and bundle.id.label.edition == id.label.edition
     and bundle.id.label.code == id.label.code
 }
 
@@ -228,11 +233,11 @@ fn check_code(take id: SurveyId, take slots: List<Slot>) -> Bundle {
 spec fn is_echo_of(bundle: Bundle, other: Bundle) -> Bool {
   not has_any_intact(bundle.slots)
     and has_any_intact(other.slots)
-    and other.id.sender == bundle.id.sender
-    and other.id.label.code == bundle.id.label.code
+    and other.id.name() == bundle.id.name()
 }
 
-// Damage to a known survey's edition or count of parts doesn't make it a second survey.
+// Damage to a known survey's count of parts, as when 1/12 is cut to 1/1, doesn't make it a second
+// survey.
 fn drop_echoes(edit bundles: List<Bundle>) {
   claim every bundle in bundles { (old bundles).has(bundle) }
   claim every bundle in old bundles {
@@ -243,20 +248,16 @@ fn drop_echoes(edit bundles: List<Bundle>) {
     bundles.all_distinct(bundle => bundle.id)
   }
 
-  var arrived = Set<(Text, Text)>()
+  var arrived = Set<(Text, Int, Text)>()
   for bundle in bundles {
     invariant every key in arrived {
-      any other in bundles {
-        has_any_intact(other.slots) and key == (other.id.sender, other.id.label.code)
-      }
+      any other in bundles { has_any_intact(other.slots) and key == other.id.name() }
     }
 
-    if bundle.has_arrived() { arrived.add((bundle.id.sender, bundle.id.label.code)) }
+    if bundle.has_arrived() { arrived.add(bundle.id.name()) }
   }
 
-  bundles.retain(
-    each => each.has_arrived() or not arrived.has((each.id.sender, each.id.label.code))
-  )
+  bundles.retain(each => each.has_arrived() or not arrived.has(each.id.name()))
 }
 
 // Returns the surveys in the order in which they were first heard of.
@@ -333,6 +334,11 @@ pub proof fn a_lacking_part_is_requested(
   claim any bundle in bundles {
     bundle.id == id and any request in bundle.requests() { request.part == number }
   }
+
+  bundle = bundles.first_where(each => stands_for(each, id, deliveries)) else return
+  prove is_mentioned(bundle.id, deliveries) and is_joined(bundle, deliveries)
+  only_its_own_stands_for(bundle, id, deliveries)
+  a_part_came_or_is_requested(bundle, deliveries, number)
 }
 
 // What's joined is the start of what was sent, and is all of it just when every part came intact.

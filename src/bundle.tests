@@ -1,7 +1,7 @@
 const parts = ["aaa", "bbb", "ccc"]
 
-fn header(part: message.PartNumber, edition: Int = 1) -> Header {
-  Header { label: Label { edition, code: message.survey_code("aaabbbccc"), part_count: 3 }, part }
+fn header(part: message.PartNumber, edition: Int = 1, part_count: Int = 3) -> Header {
+  Header { label: Label { edition, code: message.survey_code("aaabbbccc"), part_count }, part }
 }
 
 fn Joiner.add(edit self, number: message.PartNumber, characters: Str, sender: Str = "ann") {
@@ -65,11 +65,11 @@ test "parts that don't add up to the survey's code aren't believed" {
   expect bundle.requests().map(request => request.gap) == [:conflict, :conflict, :conflict]
 }
 
-test "a damaged header doesn't make a second survey" {
+test "a damaged count of parts doesn't make a second survey" {
   var joiner = Joiner()
-  joiner.add_damaged("ann", header(2, edition: 7))
+  joiner.add_damaged("ann", header(2, part_count: 7))
   joiner.add(1, "aaa")
-  expect joiner.finish().map(bundle => bundle.id.label.edition) == [1]
+  expect joiner.finish().map(bundle => bundle.id.label.part_count) == [3]
 }
 
 test "one sender's surveys keep their own parts, even if only their editions differ" {

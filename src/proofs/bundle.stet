@@ -41,3 +41,10 @@ proof fn parts_join(slots: [Slot], whole: [u8]) {
 
   if slots.size > 0 { parts_join(slots[..slots.size - 1], whole) }
 }
+
+proof fn only_its_own_stands_for(bundle: Bundle, id: SurveyId, deliveries: [Delivery]) {
+  require is_joined(bundle, deliveries), stands_for(bundle, id, deliveries)
+  require has_its_own_code(id, deliveries)
+
+  claim bundle.id == id
+}
