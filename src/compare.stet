@@ -1,6 +1,6 @@
 // Checks a complete survey against the old unpacker, and against its own messages.
 import ./answers { Cell }
-import ./bundle { Bundle }
+import ./bundle { Bundle, are_all_received }
 import ./edition { Edition, in_words }
 import ./message
 import ./old_unpacker { OldUnpacker, Reading, Reply }
@@ -80,8 +80,11 @@ fn repacks(decoded: Survey, messages: [Text]) -> Bool {
   again == messages.map(text => copy text.bytes)
 }
 
-// The bundle has to be complete.
 pub fn compare(bundle: Bundle, editions: [Edition]) -> Comparison {
+  proved require are_all_received(bundle.slots)
+
+  claim fails == editions.all(each => each.number != bundle.id.label.edition)
+
   // The old unpacker is given this survey's messages, and the file of the edition that it names.
   claim before OldUnpacker.unpack(json, texts) {
     texts == bundle.messages()

@@ -119,7 +119,15 @@ fn report_on(inboxes: [cli.File], options: Options, report: fn([Survey]) -> Shee
 
 data Compared { comparisons: List<(SurveyId, Comparison)>, needs_attention: Bool }
 
+spec fn can_compare(bundle: Bundle, editions: [Edition]) -> Bool {
+  are_all_received(bundle.slots) and any each in editions { each.number == bundle.id.label.edition }
+}
+
 fn compare_each(bundles: [Bundle], editions: [Edition]) -> Compared {
+  // Each complete survey whose edition is known has its verdict, whatever became of the others.
+  claim result.comparisons.map(each => each.0)
+    == bundles.filter(bundle => can_compare(bundle, editions)).map(bundle => bundle.id)
+
   // Nothing needs attention only if every complete survey was compared, and passed.
   claim if not result.needs_attention {
     result.comparisons.map(each => each.0)

@@ -247,6 +247,18 @@ test "compare exits with 1 unless every complete survey is read the same" with s
   })
 }
 
+test "compare goes on after a survey that doesn't pass" with scenarios {
+  with_tool(() => {
+    write_inbox("mixed.csv", [(3, "0100010000"), (2, "0100010000"), (1, "0100010000")])
+    result = run_command("compare -e editions mixed.csv")
+    expect result.exit_code == 1
+    expect result.stdout.lines()[1..] == [
+      "ann,BS9AF9,2,both reject,,it ends before the edition's last question",
+      "ann,BS9AF9,1,same,yes,",
+    ]
+  })
+}
+
 test "a reader that goes away ends the command with 141" with scenarios {
   with_tool(() => {
     process = start_command("table -e editions inbox.csv")
