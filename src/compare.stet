@@ -2,9 +2,9 @@
 import ./answers { Cell }
 import ./bundle { Bundle, are_all_received }
 import ./edition { Edition, in_words }
-import ./message
+import ./message { Header, is_label_of, part_of, spell_message }
 import ./old_unpacker { OldUnpacker, Reading, Reply }
-import ./pack { pack }
+import ./pack { pack, spell }
 import ./survey { Survey, cells_in }
 import ./unpack
 
@@ -75,6 +75,17 @@ fn agreement(ours: Reading, theirs: Reading) -> Agreement {
   }
 }
 
+// True if the messages are all and only those that a phone writes for these answers.
+spec fn are_messages_of(decoded: Survey, messages: [Text]) -> Bool {
+  whole = spell(decoded.edition.sections, decoded.responses)
+  every header: Header {
+    if header.label.edition == decoded.edition.number and is_label_of(header.label, whole) {
+      messages.size == header.label.part_count
+        and messages[header.part - 1] == spell_message(header, part_of(whole, header.part))
+    }
+  }
+}
+
 fn repacks(decoded: Survey, messages: [Text]) -> Bool {
   again = message.split(decoded.edition.number, pack(decoded.edition, decoded.responses))
   again == messages.map(text => copy text.bytes)
@@ -96,6 +107,11 @@ pub fn compare(bundle: Bundle, editions: [Edition]) -> Comparison {
     any OldUnpacker.unpack(_, _) returned :replies(replies) {
       say_the_same(replies, cells_in(survey.decode(bundle, editions)))
     }
+  }
+
+  // It's said to repack only if the table's answers give every message that came, headers and all.
+  claim if succeeds and result.repacks == true {
+    are_messages_of(survey.decode(bundle, editions), bundle.messages())
   }
 
   messages = bundle.messages()

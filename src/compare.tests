@@ -73,3 +73,11 @@ test "a survey doesn't pass if its messages aren't the ones that it repacks to" 
   OldUnpacker.unpack.answer_next(reading)
   expect compare(bundle, [samples.first()]) == Comparison { agreement: :same, repacks: false }
 }
+
+test "each of a survey's messages has to repack" {
+  var bundle = bundle_of(samples.first(), "010001008C" + "a".repeat(300))
+  at = each(0..3)
+  :received(part) = bundle.slots[at] else panic("it's complete")
+  bundle.slots[at] = :received(Part { ..part, text: part.text.replace_first("WP1", "WP01") })
+  expect compare(bundle, [samples.first()]).repacks == false
+}
