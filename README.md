@@ -34,7 +34,7 @@ These hold for any edition, any answers and any messages. The claims have their 
 **Editions.** An edition that's accepted has the questions and codes that its JSON gives, and each test passes on just the answers that the JSON says.
 
 **Messages and joining (3, 5, 6)**
-- A message is taken as intact just when it's exactly what a phone writes for one part, with the right size and check. No other message's characters are joined.
+- A message is taken as intact just when it's exactly what a phone writes for one part, with the right size and check. No other message's characters are joined. One that's damaged after its header still names its part.
 - Each part goes in its own slot of its own sender's survey, whatever the order and the repeats, and whatever else arrives. A part is lacking just when no intact copy came, two copies differ, or the parts together don't give the survey's code.
 - `resend` has a row for each lacking part of each survey that a message named, and no others. The exception is a survey known only from damaged messages, if an intact one has the same sender, edition and code but another count of parts.
 
@@ -58,7 +58,7 @@ The proofs begin at a message's sender and text, and at an edition's parsed JSON
 
 ## What's only tested
 - Reading an inbox's CSV and an edition's JSON, and that a valid edition is accepted.
-- Finding the header in a damaged message. If that's missed, the part is still requested, as `missing`, unless nothing else of its survey came.
+- What's made of a message that's damaged in its header, or cut at the end of it. If no header is found, the part is still requested, as `missing`, unless nothing else of its survey came.
 - Writing the rows as CSV, with their headings, and the order of the surveys and of the rates.
 - That each command passes its inboxes to the right report, its warnings and its exit code.
 - That `compare` says `same` when the two do agree, and how it words a difference.

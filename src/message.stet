@@ -141,3 +141,16 @@ pub proof fn a_message_reads_back(text: Str, header: Header, characters: [u8]) {
   header_reads_back(text, header, characters + " " + check)
   last_space_is_before_the_check(characters, check)
 }
+
+// A message whose header arrives whole names its part, whatever became of the rest of it.
+pub proof fn a_header_is_found(text: Str, header: Header, rest: [u8]) {
+  require text == spell_header(header) + rest
+  require header.label.code.size == 6, base36.are_digits(header.label.code)
+
+  claim match parse(text) {
+    :intact(found, _) | :damaged(found) => found == header
+    :unrelated => false
+  }
+
+  header_reads_back(text, header, rest)
+}
