@@ -1,4 +1,5 @@
 import ./bundle { Joiner, Part }
+import ./edition_file
 import ./samples
 
 fn bundle_of(edition: Edition, characters: [u8]) -> Bundle {
@@ -20,6 +21,11 @@ test "the real old unpacker agrees on whatever is filled in" (seed: u32, is_firs
   edition = if is_first { samples.first() } else { samples.second() }
   bundle = bundle_of(edition, pack(edition, samples.fill_in(edition, seed)))
   expect compare(bundle, [edition]) == Comparison { agreement: :same, repacks: true }
+}
+
+test "both read an edition that begins with a byte-order mark" {
+  edition = edition_file.parse("\u{feff}{samples.first_json}")
+  expect compare(bundle_of(edition, "0100010000"), [edition]).is_clean()
 }
 
 type Printable = u8 where 32 <= it <= 126

@@ -84,3 +84,14 @@ test "other mistakes are refused" {
   expect problem_after(`"when"`, `"wehn"`).contains("wehn")
   expect problem_with(`{"edition": 1, "questions": []}`) == "it has no questions"
 }
+
+test "a question or an option has to have a name" {
+  expect problem_after(each(`"well"`, `"pump"`), `""`).ends_with("can't be empty")
+}
+
+test "a text or a group is at most as long as 99 parts" {
+  (field, size) = each(("max_length", 300), ("max", 12))
+  written = "\"{field}\": {size}"
+  expect problem_after(written, "\"{field}\": 13662") == "no problem"
+  expect problem_after(written, "\"{field}\": 13663").contains("13662")
+}

@@ -52,6 +52,14 @@ test "a part that comes in a later inbox is no longer requested" with scenarios 
   })
 }
 
+test "spaces around a sender don't part a survey" with scenarios {
+  with_tool(() => {
+    parts = message.split(1, "010001005K" + "a".repeat(200))
+    write_file("spaced.csv", concat(["sender,text\nann,", parts[0], "\n ann ,", parts[1], "\n"]))
+    expect rows_of("resend spaced.csv")[1..] == []
+  })
+}
+
 test "a damaged survey is requested, even if the same characters came under another edition"
     with scenarios {
   with_tool(() => {
@@ -186,6 +194,13 @@ test "a mistake in the editions stops the command" with scenarios {
     write_file("editions/copy.json", samples.first_json.replace("40000", "0"))
     expect run_command("table -e editions inbox.csv")
       == refusal("copy.json: well: min is above max")
+  })
+}
+
+test "other files among the editions aren't read" with scenarios {
+  with_tool(() => {
+    write_file(each("editions/._1.json", "editions/1.json.bak"), "not an edition")
+    expect run_command("table -e editions inbox.csv").exit_code == 0
   })
 }
 
