@@ -3,7 +3,12 @@
 ## Open questions
 - The spec gives no message format, questionnaire or inbox layout, so this project made them up. Real ones may differ.
 - Should a corrected survey replace the first one? Nothing in a message says that it's a correction, so for now both are counted.
-- Should a partial survey's answers count in the rates? They do, so a rate near the end of the questionnaire may rest on fewer surveys. Its `lost` column says how many fewer.
+- Should a partial survey's answers count in the rates? They do, so a rate near the end of the questionnaire may rest on fewer surveys. Its `lost` column says how many fewer. For a question in a group, see the group's own `lost` too, since a lost size leaves no entries to count.
+- Is a 3-digit check enough? About one changed message in 46,656 passes it, and if a later part is missing, its changed answers are shown, against rule 3. `WP1 JC345C 1/2 1RZ…` can pass as `…17Z…`, which turns well 2304 into 1584. A longer check would change the phones' format. Showing nothing of a partial survey wouldn't, but would drop many good answers.
+- What if one monitor's two surveys have the same code, edition and count of parts? `WP1 YN1NEV 1/1 E6X1UK013000 2DD` and `WP1 YN1NEV 1/1 0IU1YF010000 2DD` are both valid. For now they're one survey in conflict, so all their answers are lost, and sending them again doesn't help. Each can be read from an inbox without the other. With 200 monitors who send 200 surveys each, the chance is at most about 1 in 500. A serial number in the header would rule it out.
+- Should a message that's cut inside its header, as `WP1 BS9AF9 1/` is, be on the list to request again? It names no part, so for now only standard error tells of it, and if nothing else of its survey came, that survey is in no report.
+- Should a badly formed row of an inbox be set aside? For now it stops the command, since a stray quote can hide the rows after it. If the gateway doesn't quote its texts, anyone who texts it a comma can cause that.
+- Are the reports for a spreadsheet or for a program? For now only formulas are marked. So a spreadsheet may take the sender +254700000001 or the code 1E5000 for a number, and a program sees the marks.
 
 ## Rules that must always hold
 1. A question that was skipped, one that was refused and one whose answer was lost are never shown or counted as each other, or as an answer.
@@ -26,4 +31,4 @@
 - A survey that doesn't fit its edition, or whose edition has no file, is left out of the table and the rates whole.
 - Rates pool the editions in which a question has the same name and the same options in the same order. Others get rows of their own. A percent rounds a half up, and is blank if nobody answered.
 - An edition is refused if it has an unknown field, a repeated name or option, or a test that no answer could pass. Only the files whose names end in .json, and don't begin with a dot, are read.
-- A cell that a spreadsheet could run as a formula is written with a `'` before it.
+- A cell that a spreadsheet could run as a formula is written with a `'` before it. The same goes for what follows a comma inside a cell, so `Dry,-no water` is written as `Dry,'-no water`.

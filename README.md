@@ -41,7 +41,7 @@ These hold for any edition, any answers and any messages. The claims have their 
 **Decoding (1, 3, 4, 5)**
 - **A valid survey is never refused,** whichever of its parts arrive. If they all do, it's read exactly as it was filled in. Decoding never panics, and always ends.
 - **Nothing is guessed.** Only the parts before the first gap are read, and each answer, refusal and skip that's shown is the monitor's own.
-- These two suppose that no message passes its check under a survey's header unless it was written for that survey. The check has three digits, so about one changed message in 46,656 would pass. The survey's code is a second check, but only once every part has come.
+- These two suppose that no message passes its check under a survey's header unless it was written for that survey. That can fail in two ways, which are open questions in NOTES.md. About one changed message in 46,656 passes its check. The survey's code is a second check of its characters, though not of its edition, and only once every part has come. And about one pair of surveys in two billion has the same code.
 - **The statuses stay apart.** A question is skipped just when one of its tests is known to fail, and refused just when it was asked and `*` was sent. It's lost only if the gap cuts off its answer or one that it depends on. A complete survey has nothing lost, and is accepted only if it's valid.
 - **A complete survey repacks** to the characters that were joined from its parts, and packing it always returns.
 - **A survey is read with the edition that it names.** Each one of which a part came intact is decoded once, or is flagged as left out.
@@ -49,7 +49,7 @@ These hold for any edition, any answers and any messages. The claims have their 
 **Reports (1, 2, 7)**
 - `table` has one row for each answer, with its own survey, question, entry, status and value.
 - `rates` counts each answer once, as what it is, in the one tally for its question's name and options, and prints those counts. A rate is an option's share of the answers, to the nearest 0.1%, and a refusal, a skip or a loss can't move it.
-- `compare` gives the old unpacker a survey's own messages and edition, and prints `same` only if that returned just the table's answers and refusals, in order. The run is flagged unless every complete survey was compared, was the same and repacked.
+- `compare` has a row for each complete survey whose edition is known. It gives the old unpacker a survey's own messages and edition, and prints `same` only if that returned just the table's answers and refusals, in order. It says that a survey repacks only if those answers give every one of its messages. The run is flagged unless every complete survey was compared, was the same and repacked.
 
 The proofs begin at a message's sender and text, and at an edition's parsed JSON. They end at a report's rows, as lists of cells, and at the flag that becomes the exit code. Apart from decoding and packing, they're about the calls that return: a bug that panicked would stop the command before it printed any rows.
 
