@@ -336,7 +336,6 @@ pub proof fn a_lacking_part_is_requested(
   }
 
   bundle = bundles.first_where(each => stands_for(each, id, deliveries)) else return
-  prove is_mentioned(bundle.id, deliveries) and is_joined(bundle, deliveries)
   only_its_own_stands_for(bundle, id, deliveries)
   a_part_came_or_is_requested(bundle, deliveries, number)
 }
