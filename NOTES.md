@@ -1,25 +1,22 @@
 # Notes
 
 ## Open questions
-- The spec gives no message format, questionnaire or inbox layout, so this project made them up. Real ones may differ.
-- Should a corrected survey replace the first one? Nothing in a message says that it's a correction, so for now both are counted.
-- Should a partial survey's answers count in the rates? They do, so a rate near the end of the questionnaire may rest on fewer surveys. Its `lost` column says how many fewer. For a question in a group, see the group's own `lost` too, since a lost size leaves no entries to count.
-- Is a 3-digit check enough? About one changed message in 46,656 passes it, and if a later part is missing, its changed answers are shown, against rule 3. `WP1 JC345C 1/2 1RZ…` can pass as `…17Z…`, which turns well 2304 into 1584. A longer check would change the phones' format. Showing nothing of a partial survey wouldn't, but would drop many good answers.
-- What if one monitor's two surveys have the same code, edition and count of parts? `WP1 YN1NEV 1/1 E6X1UK013000 2DD` and `WP1 YN1NEV 1/1 0IU1YF010000 2DD` are both valid. For now they're one survey in conflict, so all their answers are lost, and sending them again doesn't help. Each can be read from an inbox without the other. With 200 monitors who send 200 surveys each, the chance is at most about 1 in 500. A serial number in the header would rule it out.
-- Should a message that's cut inside its header, as `WP1 BS9AF9 1/` is, be on the list to request again? It names no part, so for now only standard error tells of it, and if nothing else of its survey came, that survey is in no report.
-- Should a badly formed row of an inbox be set aside? For now it stops the command, since a stray quote can hide the rows after it. If the gateway doesn't quote its texts, anyone who texts it a comma can cause that.
-- Are the reports for a spreadsheet or for a program? For now only formulas are marked. So a spreadsheet may take the sender +254700000001 or the code 1E5000 for a number, and a program sees the marks.
+None.
 
 ## Rules that must always hold
 1. A question that was skipped, one that was refused and one whose answer was lost are never shown or counted as each other, or as an answer.
 2. A rate counts only the questions that were answered.
-3. When a part is missing, I'm never shown anything that the monitor didn't fill in. What can't be known is lost.
+3. When a part is missing, I'm never shown anything that the monitor didn't fill in. What can't be known is lost. (The 3-digit check limits this, as below.)
 4. A complete survey repacks to the very characters that were sent.
 5. A survey is read only with the edition that it names, and only from its own parts.
-6. Every part that a survey still needs is on the list to request again.
+6. Every part that a survey still needs is on the list to request again. (A cut header and a damaged count of parts limit this, as below.)
 7. If the old unpacker reads a complete survey differently, the comparison tells me.
+8. With `--latest`, a well that has a dated survey in the period counts exactly once, by one survey of its latest date there. No answer is borrowed from another visit.
+9. `table` and `rates` print just what they'd print if only the surveys that `visits` calls counted had arrived.
+10. Every decoded survey is in `visits` once, and no well or date is guessed.
 
 ## Other rules
+- The editions and the messages are as FORMAT.md gives them.
 - Parts belong together if their sender, edition, survey code and count of parts are the same. Senders are compared as the gateway spells them, so +254 7… and 07… are two people.
 - A message that arrives twice counts once. So does a whole survey that one sender sends twice.
 - Spaces around a sender or a message are dropped.
@@ -28,7 +25,18 @@
 - If two copies of a part pass their checks and differ, that part is in conflict. If all the parts arrive but don't give the survey's code, they all are. A conflict counts as a gap, and lasts until someone removes the wrong message from the inbox.
 - After a gap, a question that the earlier answers rule out is still skipped. An answer that the gap cuts in two is lost whole.
 - A group whose size is refused, skipped or lost has no entries, so its questions add no rows and no counts.
-- A survey that doesn't fit its edition, or whose edition has no file, is left out of the table and the rates whole.
+- A survey that doesn't fit its edition, or whose edition has no file, is left out of `table`, `rates` and `visits` whole. It has its warning and exit code 1 whatever the options, and it displaces no other survey.
+- A partial survey's answers count in the rates, so a rate near the end of the questionnaire may rest on fewer surveys. Its `lost` column says how many fewer. For a question in a group, see the group's own `lost` too.
+- A survey's well is its answer to the number question `well`, and its date is its answer to the date question `visited`, both outside any group. A well's number means the same in every edition and from every sender.
+- With `--from`, `--to` or `--latest`, a survey gets the first use that fits: `outside` the period, `unplaced` for lack of an answer that an option needs, `older` than its well's latest date in the period, `replaced` by a survey of its well and date that was first heard of later, or `counted`. A partial survey competes like any other.
+- Standard error says how many surveys are unplaced, which doesn't change the exit code.
+- `visits` sorts by well, then by date, then in the table's order. Cells without an answer tie, and come last.
+- A DATE is a real day written as YYYY-MM-DD. Any other, or `--from` after `--to`, gives exit code 2 and no output.
+- A badly formed row of an inbox stops the command, since a stray quote can hide the rows after it. If the gateway doesn't quote its texts, anyone who texts it a comma can cause that.
 - Rates pool the editions in which a question has the same name and the same options in the same order. Others get rows of their own. A percent rounds a half up, and is blank if nobody answered.
 - An edition is refused if it has an unknown field, a repeated name or option, or a test that no answer could pass. Only the files whose names end in .json, and don't begin with a dot, are read.
-- A cell that a spreadsheet could run as a formula is written with a `'` before it. The same goes for what follows a comma inside a cell, so `Dry,-no water` is written as `Dry,'-no water`.
+- A cell that a spreadsheet could run as a formula is written with a `'` before it. The same goes for what follows a comma inside a cell, so `Dry,-no water` is written as `Dry,'-no water`. A program that reads a report sees the marks. Nothing else is marked, so a spreadsheet may take the sender +254700000001 or the code 1E5000 for a number.
+- Known limit: about one changed message in 46,656 passes its 3-digit check, and if a later part is missing, its changed answers are shown. `WP1 JC345C 1/2 1RZ…` can pass as `…17Z…`, which turns well 2304 into 1584. With `--latest`, that survey then competes for the wrong well.
+- Known limit: one monitor's two surveys can have the same code, edition and count of parts, as `WP1 YN1NEV 1/1 E6X1UK013000 2DD` and `WP1 YN1NEV 1/1 0IU1YF010000 2DD` do. They're one survey in conflict, so all their answers are lost, and sending them again doesn't help. Each can be read from an inbox without the other. With 200 monitors who send 200 surveys each, the chance is at most about 1 in 500.
+- Known limit: a message that's cut inside its header, as `WP1 BS9AF9 1/` is, names no part and gets only a warning. If nothing else of its survey came, that survey is in no report.
+- Known limit: a survey known only from damaged messages isn't requested if an intact one has the same sender, edition and code but another count of parts. It's taken for that survey with its count damaged, which is wrong only if two codes collide.

@@ -41,7 +41,7 @@ These hold for any edition, any answers and any messages. The claims have their 
 **Decoding (1, 3, 4, 5)**
 - **A valid survey is never refused,** whichever of its parts arrive. If they all do, it's read exactly as it was filled in. Decoding never panics, and always ends.
 - **Nothing is guessed.** Only the parts before the first gap are read, and each answer, refusal and skip that's shown is the monitor's own.
-- These two suppose that no message passes its check under a survey's header unless it was written for that survey. That can fail in two ways, which are open questions in NOTES.md. About one changed message in 46,656 passes its check. The survey's code is a second check of its characters, though not of its edition, and only once every part has come. And about one pair of surveys in two billion has the same code.
+- These two suppose that no message passes its check under a survey's header unless it was written for that survey. That can fail in two ways, which are known limits in NOTES.md. About one changed message in 46,656 passes its check. The survey's code is a second check of its characters, though not of its edition, and only once every part has come. And about one pair of surveys in two billion has the same code.
 - **The statuses stay apart.** A question is skipped just when one of its tests is known to fail, and refused just when it was asked and `*` was sent. It's lost only if the gap cuts off its answer or one that it depends on. A complete survey has nothing lost, and is accepted only if it's valid.
 - **A complete survey repacks** to the characters that were joined from its parts, and packing it always returns.
 - **A survey is read with the edition that it names.** Each one of which a part came intact is decoded once, or is flagged as left out.
