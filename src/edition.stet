@@ -112,7 +112,7 @@ pub fn Question.width(self) -> Size {
   base36.width(@largest_code)
 }
 
-const first_day = time.Date.of(2020, 1, 1) else panic("that's a date")
+pub const first_day = time.Date.of(2020, 1, 1) else panic("that's a date")
 
 pub spec fn in_words(question: Question, value: Value) -> [u8] {
   match question.kind {
