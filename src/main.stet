@@ -7,6 +7,7 @@ import ./edition { Edition }
 import ./edition_file
 import ./inbox
 import ./reports
+import ./selection { Judged, Selection, counted }
 import ./sheet { Sheet }
 import ./survey { Survey }
 
@@ -16,10 +17,10 @@ claim never uses Joiner.add_intact except [inbox.add_message]
 // Decodes water point surveys from text messages. An inbox is a CSV file with the columns sender
 // and text. Each command prints CSV.
 type Command =
-  | table(inboxes: Inboxes, Options)    // list every answer
-  | rates(inboxes: Inboxes, Options)    // sum up each question
-  | compare(inboxes: Inboxes, Options)  // check complete surveys against the old unpacker
-  | resend(inboxes: Inboxes)            // list the parts to request again
+  | table(inboxes: Inboxes, Options, Selection)  // list every answer
+  | rates(inboxes: Inboxes, Options, Selection)  // sum up each question
+  | compare(inboxes: Inboxes, Options)           // check complete surveys against the old unpacker
+  | resend(inboxes: Inboxes)                     // list the parts to request again
 
 type Inboxes = List<cli.File> where it.size > 0
 
@@ -36,6 +37,13 @@ fn warn(message: Str) { Log.line("wellsurvey: {system.unquoted_line(message)}") 
 
 fn warn_left_out(id: SurveyId, reason: Str) {
   warn("survey {id.label.code} from {id.sender}, edition {id.label.edition}, is left out: {reason}")
+}
+
+fn warn_of_unplaced(judged: [Judged]) {
+  count = judged.count(each => each.use is :unplaced)
+  if count > 0 {
+    warn("{count.with_noun("survey is", "surveys are")} unplaced, for lack of a date or a well")
+  }
 }
 
 fn read_inboxes(files: [cli.File]) -> List<Bundle> {
@@ -111,10 +119,17 @@ fn decode_all(bundles: [Bundle], editions: [Edition]) -> Decoded {
 }
 
 // Decodes every survey that has arrived, whole or in part, and reports on those that it could.
-fn report_on(inboxes: [cli.File], options: Options, report: fn([Survey]) -> Sheet) -> Outcome {
+fn report_on(
+  inboxes: [cli.File],
+  options: Options,
+  selection: Selection,
+  report: fn(take List<Judged>) -> Sheet,
+) -> Outcome {
   editions = read_editions(options.editions)
-  decoded = decode_all(read_inboxes(inboxes), editions)
-  Outcome { output: report(decoded.surveys), needs_attention: decoded.has_left_out }
+  Decoded { surveys, has_left_out } = decode_all(read_inboxes(inboxes), editions)
+  judged = selection.judge(surveys)
+  warn_of_unplaced(judged)
+  Outcome { output: report(judged), needs_attention: has_left_out }
 }
 
 data Compared { comparisons: List<(SurveyId, Comparison)>, needs_attention: Bool }
@@ -168,8 +183,10 @@ fn compare_all(inboxes: [cli.File], options: Options) -> Outcome {
 
 fn run(command: Command) -> Outcome {
   match command {
-    :table(inboxes, options) => report_on(inboxes, options, reports.answer_table)
-    :rates(inboxes, options) => report_on(inboxes, options, reports.rates)
+    :table(inboxes, options, selection) =>
+      report_on(inboxes, options, selection, judged => reports.answer_table(counted(judged)))
+    :rates(inboxes, options, selection) =>
+      report_on(inboxes, options, selection, judged => reports.rates(counted(judged)))
     :compare(inboxes, options) => compare_all(inboxes, options)
     :resend(inboxes) => Outcome {
       output: reports.requests(read_inboxes(inboxes)),

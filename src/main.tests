@@ -281,3 +281,138 @@ test "a reader that goes away ends the command with 141" with scenarios {
     expect process.wait_for_exit(1m) == 141
   })
 }
+
+// The tests below are of --from, --to and --latest, and use these short editions.
+const well = `{"name": "well", "type": "number", "min": 1, "max": 999}`
+const visited = `{"name": "visited", "type": "date"}`
+const status = `{"name": "status", "type": "choice", "options": ["working", "broken"]}`
+const wide_well = `{"name": "well", "type": "number", "min": 0, "max": 40000}`
+const remarks = `{"name": "remarks", "type": "text", "max_length": 300}`
+
+const loose_handle = "The handle is loose and the apron is cracked. The committee has asked the "
+  + "district for a mechanic, and says that it can pay for th"
+
+fn write_edition(number: Int, questions: [Str]) {
+  listed = questions.join(", ")
+  write_file("editions/{number}.json", "\{\"edition\": {number}, \"questions\": [{listed}]}")
+}
+
+fn write_rows(name: Str, rows: [Str]) { write_file(name, "sender,text\n{rows.join("\n")}\n") }
+
+fn with_short_editions(inbox: [Str], scene: fn()) {
+  scenarios.run(main, autostart: false, () => {
+    write_edition(1, [well, visited, status])
+    write_edition(2, [visited, wide_well, remarks, status])
+    write_rows("inbox.csv", inbox)
+    scene()
+  })
+}
+
+fn printed(rows: [Str]) -> CommandResult { CommandResult { stdout: "{rows.join("\n")}\n" } }
+
+test "rates count a well once, by its latest visit in any edition" with scenarios {
+  inbox = [
+    "0700000001,WP1 D7BRV5 1/1 061Z40 J3G",
+    "0700000001,WP1 OCSRQT 1/1 071Z61 N4K",
+    "0700000002,WP2 8FYJQU 1/1 1Z2008001 LFP",
+    "0700000001,WP1 SA9JP3 1/1 071Z41 SAC",
+  ]
+  with_short_editions(inbox, () => {
+    expect rows_of("rates -e editions inbox.csv").has("status,1 2,broken,3,75.0,4,0,0,0")
+    expect run_command("rates -e editions --latest inbox.csv") == printed([
+      "question,editions,option,count,percent,answered,refused,skipped,lost",
+      "well,1,,,,2,0,0,0",
+      "visited,1,,,,2,0,0,0",
+      "status,1,working,1,50.0,2,0,0,0",
+      "status,1,broken,1,50.0,2,0,0,0",
+    ])
+  })
+}
+
+test "the latest visit borrows nothing for what it lost or refused" with scenarios {
+  cut = "0700000001,\"WP2 PQW6HE 1/2 1Z600C45{loose_handle} 1RB\""
+  inbox = [
+    cut[..],
+    "0700000001,WP1 8WE3OK 1/1 0B1YP0 9LT",
+    "0700000002,WP1 VEJZL9 1/1 021Z2* D5O",
+    "0700000002,WP1 VK5EA3 1/1 021Y70 L45",
+  ]
+  with_short_editions(inbox, () => {
+    expect run_command("table -e editions --latest inbox.csv") == printed([
+      "sender,survey,edition,question,entry,status,value",
+      "0700000001,PQW6HE,2,visited,,answered,2027-01-06",
+      "0700000001,PQW6HE,2,well,,answered,12",
+      "0700000001,PQW6HE,2,remarks,,lost,",
+      "0700000001,PQW6HE,2,status,,lost,",
+      "0700000002,VEJZL9,1,well,,answered,3",
+      "0700000002,VEJZL9,1,visited,,answered,2027-01-02",
+      "0700000002,VEJZL9,1,status,,refused,",
+    ])
+  })
+}
+
+test "a period needs no well, and a survey that's left out is still flagged" with scenarios {
+  inbox = [
+    "0700000001,WP1 5WAZKM 1/1 *1Z51 RBB",
+    "0700000001,WP1 K1EB1I 1/1 03*1 QUC",
+    "0700000001,WP1 D5Q813 1/1 031Z20 O7V",
+    "0700000001,WP1 AO92LI 1/1 031Z30 YCZ",
+    "0700000001,WP1 90Z0L1 1/1 031Z61 68J",
+    "0700000002,WP2 36JZBG 1/1 1ZW004001 POK",
+  ]
+  with_short_editions(inbox, () => {
+    write_edition(2, [status])
+    result = run_command("rates -e editions --to 2027-01-05 inbox.csv")
+    expect result.exit_code == 1
+      and result.stdout.lines()[1..] == [
+        "well,1,,,,2,1,0,0",
+        "visited,1,,,,3,0,0,0",
+        "status,1,working,2,66.7,3,0,0,0",
+        "status,1,broken,1,33.3,3,0,0,0",
+      ]
+    expect result.stderr.lines() == [
+      "wellsurvey: survey 36JZBG from 0700000002, edition 2, is left out: it goes on after the edition's last question",
+      "wellsurvey: 1 survey is unplaced, for lack of a date or a well",
+    ]
+  })
+}
+
+test "a later survey that doesn't fit its edition displaces nothing" with scenarios {
+  with_short_editions([], () => {
+    write_inbox("inbox.csv", [(1, "031Z20"), (1, "031Z67")])
+    result = run_command("table -e editions --latest inbox.csv")
+    expect result.exit_code == 1 and result.stderr.contains("is left out")
+    expect rows_about("visited", result.stdout.lines().map(line => Text(line)))
+      == ["visited,,answered,2027-01-02"]
+  })
+}
+
+test "a date that isn't a real day as YYYY-MM-DD is refused" with scenarios {
+  with_tool(() => {
+    date = each("2027-02-29", "2027-13-01", "2027-1-04", "20270104", "2027-01-04T00:00", "")
+    result =
+      run_command("{each("table", "rates")} -e editions {each("--from", "--to")}={date} inbox.csv")
+    expect result.exit_code == 2 and result.stdout.is_empty()
+  })
+}
+
+test "a period can be one day, or wider than any survey's date, but not backward" with scenarios {
+  with_tool(() => {
+    expect run_command("table -e editions --from 0001-01-01 --to 9999-12-31 inbox.csv")
+      == run_command("table -e editions inbox.csv")
+    expect rows_of("rates -e editions --from 2028-02-29 inbox.csv").size == 1
+    expect rows_of("rates -e editions --from 2027-01-05 --to 2027-01-05 inbox.csv")[1]
+      == "well,1 2,,,,2,0,0,0"
+    backward = run_command("rates -e editions --from 2027-01-05 --to 2027-01-04 inbox.csv")
+    expect backward.exit_code == 2 and backward.stdout.is_empty()
+    expect backward.stderr.contains("--from is after --to")
+  })
+}
+
+test "compare and resend take none of the options" with scenarios {
+  with_tool(() => {
+    option = each("--latest", "--from 2027-01-01", "--to 2027-01-31")
+    result = run_command("{each("compare -e editions", "resend")} {option} inbox.csv")
+    expect result.exit_code == 2 and result.stdout.is_empty()
+  })
+}

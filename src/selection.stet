@@ -1,12 +1,16 @@
 // Chooses the surveys that a report counts.
+import cli
 import time { Date }
+import ./survey { Survey }
 import ./visit { Visit }
 
 pub data Selection {
   from: Date? = none,    // count only the surveys of this day or later
   to: Date? = none,      // count only the surveys of this day or earlier
   latest: Bool = false,  // count each well once, by its latest visit
-}
+} where not (from is some(first) and to is some(last) and first > last), "--from is after --to"
+
+pub Selection is cli.Cli { from as "--from DATE", to as "--to DATE" }
 
 pub type Use = outside | unplaced | older | replaced | counted
 
@@ -49,4 +53,27 @@ pub fn Selection.uses_of(self, visits: [Visit]) -> List<Use> {
   var all = List<Use>()
   for at, visit in visits { all.push(@use_of(visit, at, by_well)) }
   all
+}
+
+// A decoded survey, and what the selection makes of it.
+pub data Judged { survey: Survey, visit: Visit, use: Use }
+
+pub fn Selection.judge(self, take surveys: List<Survey>) -> List<Judged> {
+  visits = surveys.map(Visit.of)
+  all = @uses_of(visits)
+  var judged = List<Judged>()
+  for at, survey in take surveys {
+    judged.push(Judged { survey, visit: visits[at], use: all[at] })
+  }
+
+  judged
+}
+
+pub fn counted(take judged: List<Judged>) -> List<Survey> {
+  var surveys = List<Survey>()
+  for each in take judged {
+    if each.use is :counted { surveys.push(take each.survey) }
+  }
+
+  surveys
 }
