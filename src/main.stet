@@ -17,10 +17,11 @@ claim never uses Joiner.add_intact except [inbox.add_message]
 // Decodes water point surveys from text messages. An inbox is a CSV file with the columns sender
 // and text. Each command prints CSV.
 type Command =
-  | table(inboxes: Inboxes, Options, Selection)  // list every answer
-  | rates(inboxes: Inboxes, Options, Selection)  // sum up each question
-  | compare(inboxes: Inboxes, Options)           // check complete surveys against the old unpacker
-  | resend(inboxes: Inboxes)                     // list the parts to request again
+  | table(inboxes: Inboxes, Options, Selection)   // list every answer
+  | rates(inboxes: Inboxes, Options, Selection)   // sum up each question
+  | visits(inboxes: Inboxes, Options, Selection)  // list each survey, and whether it's counted
+  | compare(inboxes: Inboxes, Options)            // check complete surveys against the old unpacker
+  | resend(inboxes: Inboxes)                      // list the parts to request again
 
 type Inboxes = List<cli.File> where it.size > 0
 
@@ -187,6 +188,8 @@ fn run(command: Command) -> Outcome {
       report_on(inboxes, options, selection, judged => reports.answer_table(counted(judged)))
     :rates(inboxes, options, selection) =>
       report_on(inboxes, options, selection, judged => reports.rates(counted(judged)))
+    :visits(inboxes, options, selection) =>
+      report_on(inboxes, options, selection, judged => reports.visits(judged))
     :compare(inboxes, options) => compare_all(inboxes, options)
     :resend(inboxes) => Outcome {
       output: reports.requests(read_inboxes(inboxes)),

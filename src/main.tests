@@ -390,8 +390,9 @@ test "a later survey that doesn't fit its edition displaces nothing" with scenar
 test "a date that isn't a real day as YYYY-MM-DD is refused" with scenarios {
   with_tool(() => {
     date = each("2027-02-29", "2027-13-01", "2027-1-04", "20270104", "2027-01-04T00:00", "")
-    result =
-      run_command("{each("table", "rates")} -e editions {each("--from", "--to")}={date} inbox.csv")
+    result = run_command(
+      "{each("table", "rates", "visits")} -e editions {each("--from", "--to")}={date} inbox.csv"
+    )
     expect result.exit_code == 2 and result.stdout.is_empty()
   })
 }
@@ -414,5 +415,103 @@ test "compare and resend take none of the options" with scenarios {
     option = each("--latest", "--from 2027-01-01", "--to 2027-01-31")
     result = run_command("{each("compare -e editions", "resend")} {option} inbox.csv")
     expect result.exit_code == 2 and result.stdout.is_empty()
+  })
+}
+
+const visits_header = "well,visited,sender,survey,edition,complete,use"
+
+test "visits sorts wells as numbers, and a visit after the period makes none older" with scenarios {
+  inbox = [
+    "0700000001,WP1 AJ8A1F 1/1 091Z11 CML",
+    "0700000001,WP1 JYDLVO 1/1 091Z00 LXK",
+    "0700000002,WP2 VSPX1S 1/1 1Y600A001 NBF",
+    "0700000001,WP1 Y6ZTBY 1/1 081Y51 D8M",
+    "0700000002,WP2 BGWIUT 1/1 1Y6009000 CFU",
+    "0700000001,WP1 OM51AP 1/1 2R1Z20 QCD",
+  ]
+  with_short_editions(inbox, () => {
+    result = run_command("visits -e editions --from 2026-12-01 --to 2026-12-31 --latest inbox.csv")
+    expect result == printed([
+      visits_header,
+      "9,2026-11-30,0700000001,Y6ZTBY,1,yes,outside",
+      "9,2026-12-01,0700000002,BGWIUT,2,yes,counted",
+      "10,2026-12-01,0700000002,VSPX1S,2,yes,older",
+      "10,2026-12-31,0700000001,JYDLVO,1,yes,counted",
+      "10,2027-01-01,0700000001,AJ8A1F,1,yes,outside",
+      "100,2027-01-02,0700000001,OM51AP,1,yes,outside",
+    ])
+  })
+}
+
+test "a repeat or a late part doesn't bring a corrected survey back" with scenarios {
+  with_short_editions([], () => {
+    write_rows("tue.csv", [
+      "0700000001,\"WP2 BD3BSZ 1/2 1Z500545{loose_handle} XHG\"",
+      "0700000001,WP1 1PL4NQ 1/1 051Z51 F7W",
+      "0700000001,WP1 AY8N2E 1/1 051Z30 M3G",
+      "0700000001,WP1 MBHW7K 1/1 051Z31 COL",
+    ])
+    write_rows("later.csv", [
+      "0700000001,WP2 Q9DIUR 1/1 1Z5005000 KL7",
+      "0700000002,WP1 VEHT1C 1/1 051Z50 TFZ",
+      "0700000001,WP2 BD3BSZ 2/2 e parts next month.1 FZ7",
+      "0700000001,WP1 1PL4NQ 1/1 051Z51 F7W",
+    ])
+    expect run_command("visits -e editions --latest tue.csv later.csv") == printed([
+      visits_header,
+      "5,2027-01-05,0700000001,BD3BSZ,2,yes,replaced",
+      "5,2027-01-05,0700000001,Q9DIUR,2,yes,counted",
+      "6,2027-01-03,0700000001,AY8N2E,1,yes,older",
+      "6,2027-01-03,0700000001,MBHW7K,1,yes,older",
+      "6,2027-01-05,0700000001,1PL4NQ,1,yes,replaced",
+      "6,2027-01-05,0700000002,VEHT1C,1,yes,counted",
+    ])
+  })
+}
+
+test "visits says why a survey has no well or date, and lists those last" with scenarios {
+  inbox = [
+    "0700000001,WP2 DRTI80 2/2 e parts next month.1 KA6",
+    "0700000001,WP1 5WAZKM 1/1 *1Z51 RBB",
+    "0700000001,WP1 K1EB1I 1/1 03*1 QUC",
+    "0700000002,WP3 SNWLMQ 1/1 141Z41 8WP",
+    "0700000002,WP4 34GXCI 1/1 01Z3 ZR2",
+    "0700000002,WP1 D5Q813 1/1 031Z20 O7V",
+    "0700000002,WP1 NAYZ35 1/1 *1YK0 2XB",
+  ]
+  with_short_editions(inbox, () => {
+    write_edition(3, [`{"name": "well", "type": "text", "max_length": 20}`, visited, status])
+    if_broken = well.replace("}", `, "when": [{"question": "status", "is": ["broken"]}]}`)
+    write_edition(4, [status, if_broken, visited])
+
+    arguments = "-e editions --from 2027-01-01 --latest inbox.csv"
+    expect rows_of("visits {arguments}") == [
+      visits_header,
+      "4,2027-01-02,0700000002,D5Q813,1,yes,counted",
+      "4,refused,0700000001,K1EB1I,1,yes,unplaced",
+      "refused,2026-12-15,0700000002,NAYZ35,1,yes,outside",
+      "skipped,2027-01-03,0700000002,34GXCI,4,yes,unplaced",
+      ",2027-01-04,0700000002,SNWLMQ,3,yes,unplaced",
+      "refused,2027-01-05,0700000001,5WAZKM,1,yes,unplaced",
+      "lost,lost,0700000001,DRTI80,2,no,unplaced",
+    ]
+
+    result = run_command("{each("table", "rates", "visits")} {arguments}")
+    expect result.exit_code == 0
+    expect result.stderr == "wellsurvey: 5 surveys are unplaced, for lack of a date or a well\n"
+  })
+}
+
+test "visits has the table's surveys, and no others" with scenarios {
+  with_tool(() => {
+    write_inbox("unknown.csv", [(3, "0100010000")])
+    result = run_command("visits -e editions inbox.csv unknown.csv")
+    expect result.exit_code == 1 and result.stderr.contains("there's no file for its edition")
+    expect result.stdout.replace("\"", "").lines()[1..] == [
+      "9,2027-01-05,+254700000002,1EMQM2,2,no,counted",
+      "37,2027-01-04,+254700000001,28KCDH,1,yes,counted",
+      "38,2027-01-05,+254700000001,1QRFCT,1,yes,counted",
+      "412,2027-01-04,+254700000002,LHO59B,2,yes,counted",
+    ]
   })
 }

@@ -1,12 +1,15 @@
 // What the commands print, as CSV.
+import time { Date }
 import ./answers { Cell }
 import ./bundle { Bundle, Request, SurveyId, gaps_in }
 import ./compare { Comparison }
 import ./edition { in_words }
+import ./selection { Judged }
 import ./sheet { Row, Sheet, row_about }
 import ./summary { Topic, sum_up }
 import ./survey { Survey, cells_in, share_editions }
 import ./tally { tenths_of }
+import ./visit { Reading }
 
 // The status has its own column, so that no text that a monitor types can pass for one.
 fn status_and_value(cell: Cell) -> (Text, Text) {
@@ -130,6 +133,43 @@ pub fn rates(surveys: [Survey]) -> Sheet {
     write_topic(edit out, topic)
   }
 
+  out
+}
+
+fn reading_cell(reading: Reading, describe: fn(Int) -> Text) -> Text {
+  match reading {
+    :answered(number) => describe(number)
+    :refused => "refused"
+    :skipped => "skipped"
+    :lost => "lost"
+    :absent => ""
+  }
+}
+
+fn write_visit_row(edit out: Sheet, judged: Judged) {
+  id = judged.survey.id
+  out.add([
+    reading_cell(judged.visit.well, well => "{well}"),
+    reading_cell(judged.visit.day, day => "{Date.from_day_number(day)}"),
+    id.sender,
+    id.label.code,
+    "{id.label.edition}",
+    if judged.survey.is_complete { "yes" } else { "no" },
+    judged.use.name,
+  ])
+}
+
+// Cells without an answer tie, after all those with one.
+fn rank(reading: Reading) -> (Bool, Int) {
+  if reading is :answered(number) { (false, number) } else { (true, 0) }
+}
+
+pub fn visits(take judged: List<Judged>) -> Sheet {
+  // The sort is stable, so ties stay in the table's order.
+  judged.sort_by(each => (rank(each.visit.well), rank(each.visit.day)))
+
+  var out = Sheet(["well", "visited", "sender", "survey", "edition", "complete", "use"])
+  for each in judged { write_visit_row(edit out, each) }
   out
 }
 

@@ -12,6 +12,7 @@ pub type Survey {
   pub readonly id: SurveyId,
   pub readonly edition: read Edition,
   pub readonly responses: List<Response>,
+  pub readonly is_complete: Bool,
 }
   claim @edition.number == @id.label.edition
   claim fits(@edition.sections, @responses)
@@ -42,8 +43,9 @@ pub fn decode(bundle: Bundle, editions: [Edition]) -> Survey {
   claim terminates
 
   edition = edition_of(bundle, editions)
-  responses = unpack(edition, bundle.characters(), bundle.is_complete())
-  Survey { id: bundle.id, edition, responses }
+  is_complete = bundle.is_complete()
+  responses = unpack(edition, bundle.characters(), is_complete)
+  Survey { id: bundle.id, edition, responses, is_complete }
 }
 
 // From the monitor's phone to the decoded survey: whichever of its messages arrive, in any order
