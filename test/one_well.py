@@ -1,0 +1,49 @@
+#!/usr/bin/env python3
+"""Runs the built program, $PROGRAM, with --latest on 100,000 surveys that are all of one well."""
+
+import collections
+import csv
+import datetime
+import json
+import os
+import pathlib
+import subprocess
+import sys
+import time
+
+ROOT = pathlib.Path(__file__).resolve().parent.parent
+sys.dont_write_bytecode = True
+sys.path.insert(0, str(ROOT / "legacy"))
+
+import wellpack
+
+SURVEYS = 100_000
+DAYS = 10
+
+edition = json.loads((ROOT / "editions/1.json").read_text())
+os.mkdir("editions")
+pathlib.Path("editions/1.json").write_text(json.dumps(edition))
+
+with open("inbox.csv", "w", newline="") as file:
+    inbox = csv.writer(file)
+    inbox.writerow(["sender", "text"])
+    for count in range(SURVEYS):
+        visited = str(datetime.date(2027, 1, 1 + count % DAYS))
+        answers = dict(well=7, visited=visited, status="working", households=None, remarks=str(count))
+        messages = wellpack.split(edition, wellpack.pack(edition, answers))
+        inbox.writerows((f"monitor{count % 199}", message) for message in messages)
+
+
+def run(command):
+    start = time.monotonic()
+    arguments = [command, "-e", "editions", "--from", "2027-01-02", "--latest", "inbox.csv"]
+    output = subprocess.check_output([os.environ["PROGRAM"], *arguments], text=True, timeout=30)
+    print(f"{command}: {time.monotonic() - start:.1f} s")
+    return list(csv.reader(output.splitlines()))[1:]
+
+
+a_day = SURVEYS // DAYS
+uses = collections.Counter(row[-1] for row in run("visits"))
+assert uses == dict(outside=a_day, older=SURVEYS - 2 * a_day, replaced=a_day - 1, counted=1), uses
+assert [row[-1] for row in run("table") if row[3] == "remarks"] == [str(SURVEYS - 1)]
+assert run("rates")[0] == "well,1,,,,1,0,0,0".split(",")
