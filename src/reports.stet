@@ -136,6 +136,34 @@ pub fn rates(surveys: [Survey]) -> Sheet {
   out
 }
 
+spec fn reading_words(reading: Reading, is_day: Bool) -> [u8] {
+  match reading {
+    :answered(number) => if is_day {
+      "{time.date_of_epoch_day(number)}"
+    } else {
+      signed_decimal(number)
+    }
+    :refused => "refused"
+    :skipped => "skipped"
+    :lost => "lost"
+    :absent => ""
+  }
+}
+
+spec fn visit_row(judged: Judged) -> Row {
+  complete: [u8] = if judged.survey.is_complete { "yes" } else { "no" }
+  use: [u8] = match judged.use {
+    :outside => "outside"
+    :unplaced => "unplaced"
+    :older => "older"
+    :replaced => "replaced"
+    :counted => "counted"
+  }
+
+  [reading_words(judged.visit.well, false), reading_words(judged.visit.day, true)]
+    + row_about(judged.survey.id, [complete, use])
+}
+
 fn reading_cell(reading: Reading, describe: fn(Int) -> Text) -> Text {
   match reading {
     :answered(number) => describe(number)
@@ -147,6 +175,8 @@ fn reading_cell(reading: Reading, describe: fn(Int) -> Text) -> Text {
 }
 
 fn write_visit_row(edit out: Sheet, judged: Judged) {
+  claim out.rows == old out.rows + [visit_row(judged)]
+
   id = judged.survey.id
   out.add([
     reading_cell(judged.visit.well, well => "{well}"),
@@ -164,12 +194,31 @@ fn rank(reading: Reading) -> (Bool, Int) {
   if reading is :answered(number) { (false, number) } else { (true, 0) }
 }
 
-pub fn visits(take judged: List<Judged>) -> Sheet {
-  // The sort is stable, so ties stay in the table's order.
+spec fn is_below(a: Reading, b: Reading) -> Bool {
+  :answered(number) = a else return false
+  if b is :answered(other) { number < other } else { true }
+}
+
+spec fn is_listed_before(a: Judged, b: Judged) -> Bool {
+  if is_below(a.visit.well, b.visit.well) { return true }
+  not is_below(b.visit.well, a.visit.well) and is_below(a.visit.day, b.visit.day)
+}
+
+fn by_well_and_date(take judged: List<Judged>) -> List<Judged> {
+  // No survey is dropped or repeated, and those that tie stay in the table's order.
+  claim is_permutation(result, old judged)
+  claim result.sorted(is_listed_before) and keeps_ties(result, old judged, is_listed_before)
+
   judged.sort_by(each => (rank(each.visit.well), rank(each.visit.day)))
+  judged
+}
+
+pub fn visits(take judged: List<Judged>) -> Sheet {
+  // Each survey is listed once, with its own well, date and use.
+  claim result.rows == by_well_and_date(old judged).map(visit_row)
 
   var out = Sheet(["well", "visited", "sender", "survey", "edition", "complete", "use"])
-  for each in judged { write_visit_row(edit out, each) }
+  for each in by_well_and_date(judged) { write_visit_row(edit out, each) }
   out
 }
 

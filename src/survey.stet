@@ -1,7 +1,7 @@
 // Decodes a joined survey with the edition that it names.
 import ./answers { Cell, Response, fits, is_filled_in }
 import ./bundle {
-  Bundle, Delivery, SurveyId, all_came_intact, characters_before_gap, is_joined,
+  Bundle, Delivery, SurveyId, all_came_intact, are_all_received, characters_before_gap, is_joined,
   joins_what_was_sent, were_sent,
 }
 import ./edition { Edition }
@@ -38,6 +38,7 @@ pub fn decode(bundle: Bundle, editions: [Edition]) -> Survey {
     result.responses == unpack(result.edition, bundle.characters(), bundle.is_complete())
   }
 
+  claim if succeeds { result.is_complete == are_all_received(bundle.slots) }
   claim (fails NoSuchEdition) == editions.all(each => each.number != bundle.id.label.edition)
   claim never panics
   claim terminates
