@@ -27,11 +27,7 @@ None.
 - A group whose size is refused, skipped or lost has no entries, so its questions add no rows and no counts.
 - A survey that doesn't fit its edition, or whose edition has no file, is left out of `table`, `rates` and `visits` whole. It has its warning and exit code 1 whatever the options, and it displaces no other survey.
 - A partial survey's answers count in the rates, so a rate near the end of the questionnaire may rest on fewer surveys. Its `lost` column says how many fewer. For a question in a group, see the group's own `lost` too.
-- A survey's well is its answer to the number question `well`, and its date is its answer to the date question `visited`, both outside any group. A well's number means the same in every edition and from every sender.
-- With `--from`, `--to` or `--latest`, a survey gets the first use that fits: `outside` the period, `unplaced` for lack of an answer that an option needs, `older` than its well's latest date in the period, `replaced` by a survey of its well and date that was first heard of later, or `counted`. A partial survey competes like any other.
-- Standard error says how many surveys are unplaced, which doesn't change the exit code.
-- `visits` sorts by well, then by date, then in the table's order. Cells without an answer tie, and come last.
-- A DATE is a real day written as YYYY-MM-DD. Any other, or `--from` after `--to`, gives exit code 2 and no output.
+- A DATE is a real day written as YYYY-MM-DD. Any other, or `--from` after `--to`, gives exit code 2 and no output. If an option is given twice, only its last value is read.
 - A badly formed row of an inbox stops the command, since a stray quote can hide the rows after it. If the gateway doesn't quote its texts, anyone who texts it a comma can cause that.
 - Rates pool the editions in which a question has the same name and the same options in the same order. Others get rows of their own. A percent rounds a half up, and is blank if nobody answered.
 - An edition is refused if it has an unknown field, a repeated name or option, or a test that no answer could pass. Only the files whose names end in .json, and don't begin with a dot, are read.

@@ -7,6 +7,7 @@ Build it with `stet build`, which needs Python 3.11 and a C compiler. Keep tmp/m
 
     tmp/main table -e editions example/inbox.csv
     tmp/main rates -e editions example/inbox.csv
+    tmp/main visits -e editions --from 2027-01-01 --to 2027-01-31 --latest example/inbox.csv
     tmp/main compare -e editions example/inbox.csv
     tmp/main resend example/inbox.csv
 
@@ -16,6 +17,7 @@ An inbox is a CSV file with the columns `sender` and `text`. Name several to joi
 |-|-|
 | `table` | each question of each survey, and of each entry in a group, with its status and its value |
 | `rates` | each option of each choice, with its percent of the answers. Other questions get their counts alone |
+| `visits` | each survey that `table` shows with no options: its well and date, whether it's complete, and its use |
 | `compare` | each complete survey: whether the old unpacker reads it the same, and whether it repacks to its messages |
 | `resend` | each part to request again, with its sender, and whether it's `missing`, `damaged` or in `conflict` |
 
@@ -27,6 +29,28 @@ To pack a survey as a monitor's phone does:
 
     echo '{"well": 37, "visited": "2027-01-04", "status": "working", "households": null, "remarks": ""}' |
       python3 legacy/wellpack.py pack editions/1.json
+
+## Counting wells, or one period
+`table`, `rates` and `visits` take `--from DATE`, `--to DATE` and `--latest`, in any combination. A DATE is written as YYYY-MM-DD, and a period includes both its ends. `table` and `rates` report on the counted surveys alone, and `visits` shows the choice.
+
+A survey's well is its answer to the number question `well`, and its date is its answer to the date question `visited`, both outside any group. Parts are joined across all the inboxes, and then each survey gets the first use that fits:
+
+| Use | When |
+|-|-|
+| `outside` | Its date is before `--from` or after `--to` |
+| `unplaced` | An option needs an answer that it lacks. All three need the date, and `--latest` needs the well too |
+| `older` | With `--latest`, its well has a later date that isn't outside |
+| `replaced` | With `--latest`, another survey of its well and date was first heard of later, whoever sent it |
+| `counted` | Otherwise. With no options, every survey is |
+
+A partial survey competes like any other, and if it's counted, its lost answers stay lost. Standard error says how many surveys are unplaced, which doesn't change the exit code.
+
+`visits` sorts by well, then by date, then in the order in which the surveys were first heard of. Where a well or a date has no answer, it shows `refused`, `skipped` or `lost`, or a blank if the edition has no such question, and those come last.
+
+**Limits**
+- **Messages can overtake each other.** Nothing in a message says that it's a correction, or when it was sent. If a correction arrives before the survey that it corrects, the wrong one is counted. Sending the correction again doesn't help, since a repeat or a late part doesn't move a survey. Send one that differs in some answer, or remove the wrong one from the inbox.
+- A survey is first heard of at the first row that names it, even in a damaged message, with the inboxes read in the order in which you name them. So name the oldest first.
+- A survey with the wrong well or date isn't replaced by one with the right ones. One that's dated years ahead stays its well's latest, unless `--to` rules it out.
 
 ## What's proved
 These hold for any edition, any answers and any messages. The claims have their own account of FORMAT.md, down to the width of a code and the answers that pass a test, and don't use the code's. The numbers are those of the rules in NOTES.md.
@@ -46,9 +70,16 @@ These hold for any edition, any answers and any messages. The claims have their 
 - **A complete survey repacks** to the characters that were joined from its parts, and packing it always returns.
 - **A survey is read with the edition that it names.** Each one of which a part came intact is decoded once, or is flagged as left out.
 
-**Reports (1, 2, 7)**
+**Choosing the surveys (8, 9, 10)**
+- A survey's well and date are its own answers to those two questions, and a refusal, a skip, a loss and a question that the edition lacks stay apart.
+- Each decoded survey gets one use, by the table above.
+- **With `--latest`, a well that has a dated survey in the period counts exactly once,** and no survey of it in the period has a later date than the one that's counted.
+- The surveys that are picked out for `table` and `rates` are just the counted ones, whole and in their order. That the commands then print what they would if no others had arrived is only tested.
+
+**Reports (1, 2, 7, 10)**
 - `table` has one row for each answer, with its own survey, question, entry, status and value.
 - `rates` counts each answer once, as what it is, in the one tally for its question's name and options, and prints those counts. A rate is an option's share of the answers, to the nearest 0.1%, and a refusal, a skip or a loss can't move it.
+- `visits` has one row for each survey, with its own well, date and use, in the order given above. It says `yes` just when no part is lacking.
 - `compare` has a row for each complete survey whose edition is known. It gives the old unpacker a survey's own messages and edition, and prints `same` only if that returned just the table's answers and refusals, in order. It says that a survey repacks only if those answers give every one of its messages. The run is flagged unless every complete survey was compared, was the same and repacked.
 
 The proofs begin at a message's sender and text, and at an edition's parsed JSON. They end at a report's rows, as lists of cells, and at the flag that becomes the exit code. Apart from decoding and packing, they're about the calls that return: a bug that panicked would stop the command before it printed any rows.
@@ -59,9 +90,9 @@ The proofs begin at a message's sender and text, and at an edition's parsed JSON
 ## What's only tested
 - Reading an inbox's CSV and an edition's JSON, and that a valid edition is accepted.
 - What's made of a message that's damaged in its header, or cut at the end of it. If no header is found, the part is still requested, as `missing`, unless nothing else of its survey came.
-- Writing the rows as CSV, with their headings, and the order of the surveys and of the rates.
-- That each command passes its inboxes to the right report, its warnings and its exit code.
+- Writing the rows as CSV, with their headings, the order of the rates, and that the surveys are in the order in which they were first heard of, which decides the one that stands as a correction.
+- Reading the options, and that each command passes them and its inboxes to the right report, its warnings and its exit code.
 - That `compare` says `same` when the two do agree, and how it words a difference.
 - All of the Python.
 
-test/field_trial.py packs 2,000 surveys of 99 made-up editions, from 50 senders, with the old packer, then loses, repeats, cuts and shuffles the messages, and checks every row of every command against what was filled in. test/large.py runs 40,000 surveys, which take under a second to decode, and about 7 seconds to compare.
+test/field_trial.py packs 2,000 surveys of 99 made-up editions, from 50 senders, with the old packer, then loses, repeats, cuts and shuffles the messages, and checks every row of `table`, `rates`, `compare` and `resend` against what was filled in. test/revisits.py checks `visits` against a slow model with each mix of the options, and that `table` and `rates` print what they do for the counted surveys' messages alone. test/large.py runs 40,000 surveys, which take under a second to decode, and about 7 seconds to compare. test/one_well.py runs `--latest` on 100,000 surveys of one well, which takes under a second.
