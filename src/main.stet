@@ -42,9 +42,9 @@ fn warn_left_out(id: SurveyId, reason: Str) {
 
 fn warn_of_unplaced(judged: [Judged]) {
   count = judged.count(each => each.use is :unplaced)
-  if count > 0 {
-    warn("{count.with_noun("survey is", "surveys are")} unplaced, for lack of a date or a well")
-  }
+  if count == 0 { return }
+  subject = if count == 1 { "1 survey is" } else { "{count} surveys are" }
+  warn("{subject} unplaced, for lack of a date or a well")
 }
 
 fn read_inboxes(files: [cli.File]) -> List<Bundle> {

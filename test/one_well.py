@@ -47,3 +47,9 @@ uses = collections.Counter(row[-1] for row in run("visits"))
 assert uses == dict(outside=a_day, older=SURVEYS - 2 * a_day, replaced=a_day - 1, counted=1), uses
 assert [row[-1] for row in run("table") if row[3] == "remarks"] == [str(SURVEYS - 1)]
 assert run("rates")[0] == "well,1,,,,1,0,0,0".split(",")
+
+# Without their well, they're all unplaced, and the count is in plain digits.
+pathlib.Path("editions/1.json").write_text(json.dumps(edition).replace('"well"', '"site"'))
+arguments = [os.environ["PROGRAM"], "rates", "-e", "editions", "--latest", "inbox.csv"]
+done = subprocess.run(arguments, capture_output=True, text=True, check=True, timeout=30)
+assert done.stderr.startswith(f"wellsurvey: {SURVEYS} surveys are unplaced"), done.stderr
