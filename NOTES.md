@@ -1,7 +1,8 @@
 # Notes
 
 ## Open questions
-None.
+- How should `table --wide` show an answer that is itself the word `refused`, `skipped` or `lost`? A monitor can type one as a text, and an edition can have one as an option. The ticket would print it bare, where it would pass for a status, against rule 1. So for now just those three answers are put in double quotes, and the spreadsheet shows `"lost"`. Another mark would do as well.
+- Should `Lost` or `LOST` get the quotes too? For now they're printed as typed, as the ticket says, since a status is always in lower case. But a spreadsheet's filter may ignore case, and list them with `lost`.
 
 ## Rules that must always hold
 1. A question that was skipped, one that was refused and one whose answer was lost are never shown or counted as each other, or as an answer.
@@ -14,6 +15,8 @@ None.
 8. With `--latest`, a well that has a dated survey in the period counts exactly once, by one survey of its latest date there. No answer is borrowed from another visit.
 9. `table` and `rates` print just what they'd print if only the surveys that `visits` calls counted had arrived.
 10. Every decoded survey is in `visits` once, and no well or date is guessed.
+11. Each survey that `table` shows with the same options has exactly one row in `table --wide`, with a cell for every column.
+12. Each cell of `table --wide` is about its own row's survey and its own column's question, whichever editions are mixed.
 
 ## Other rules
 - The editions and the messages are as FORMAT.md gives them.
@@ -27,11 +30,14 @@ None.
 - A group whose size is refused, skipped or lost has no entries, so its questions add no rows and no counts.
 - A survey that doesn't fit its edition, or whose edition has no file, is left out of `table`, `rates` and `visits` whole. It has its warning and exit code 1 whatever the options, and it displaces no other survey.
 - A partial survey's answers count in the rates, so a rate near the end of the questionnaire may rest on fewer surveys. Its `lost` column says how many fewer. For a question in a group, see the group's own `lost` too.
+- `table --wide` has the columns `sender,survey,edition`, and then one for each name of a question outside any group. They come from the editions of the surveys that are shown, lowest number first, each in the order asked. A group's column has its number of entries.
+- A cell of `table --wide` has the answer as `table` gives it, or else `refused`, `skipped` or `lost`. It's blank for an empty text, or if the survey's edition has no such question outside a group. Only `table` takes `--wide`.
+- In `table --wide`, a question that's named `sender`, `survey` or `edition` has a column of its own, so that heading appears twice.
 - A DATE is a real day written as YYYY-MM-DD. Any other, or `--from` after `--to`, gives exit code 2 and no output. If an option is given twice, only its last value is read.
 - A badly formed row of an inbox stops the command, since a stray quote can hide the rows after it. If the gateway doesn't quote its texts, anyone who texts it a comma can cause that.
 - Rates pool the editions in which a question has the same name and the same options in the same order. Others get rows of their own. A percent rounds a half up, and is blank if nobody answered.
 - An edition is refused if it has an unknown field, a repeated name or option, or a test that no answer could pass. Only the files whose names end in .json, and don't begin with a dot, are read.
-- A cell that a spreadsheet could run as a formula is written with a `'` before it. The same goes for what follows a comma inside a cell, so `Dry,-no water` is written as `Dry,'-no water`. A program that reads a report sees the marks. Nothing else is marked, so a spreadsheet may take the sender +254700000001 or the code 1E5000 for a number.
+- A cell that a spreadsheet could run as a formula is written with a `'` before it. The same goes for what follows a comma inside a cell, so `Dry,-no water` is written as `Dry,'-no water`. A program that reads a report sees the marks. Nothing else is marked, apart from the three answers that `table --wide` quotes, so a spreadsheet may take the sender +254700000001 or the code 1E5000 for a number.
 - Known limit: about one changed message in 46,656 passes its 3-digit check, and if a later part is missing, its changed answers are shown. `WP1 JC345C 1/2 1RZ…` can pass as `…17Z…`, which turns well 2304 into 1584. With `--latest`, that survey then competes for the wrong well.
 - Known limit: one monitor's two surveys can have the same code, edition and count of parts, as `WP1 YN1NEV 1/1 E6X1UK013000 2DD` and `WP1 YN1NEV 1/1 0IU1YF010000 2DD` do. They're one survey in conflict, so all their answers are lost, and sending them again doesn't help. Each can be read from an inbox without the other. With 200 monitors who send 200 surveys each, the chance is at most about 1 in 500.
 - Known limit: a message that's cut inside its header, as `WP1 BS9AF9 1/` is, names no part and gets only a warning. If nothing else of its survey came, that survey is in no report.
