@@ -3,7 +3,7 @@ part proofs/summary
 
 import ./answers { Answer, Cell, cells_have_questions }
 import ./edition { Edition, Question, list_questions, questions_in }
-import ./survey { Survey, cells_in, share_editions }
+import ./survey { Survey, cells_in, editions_in_use, share_editions }
 import ./tally { Tally }
 
 // One question, in all the editions that give it the same name and the same options. If they were
@@ -132,17 +132,11 @@ fn topics_of(surveys: [Survey]) -> Summary {
   claim every survey in surveys { has_questions_of(survey.edition, result.asked) }
 
   var summary = Summary {}
-  numbers = Set.of(surveys.map(each => each.edition.number)).keys().sorted()
-  prove every survey in surveys { numbers.has(survey.edition.number) }
-  for at, number in numbers {
-    invariant every survey in surveys {
-      if numbers[..at].has(survey.edition.number) {
-        has_questions_of(survey.edition, summary.asked)
-      }
-    }
+  editions = editions_in_use(surveys)
+  for at, edition in editions {
+    invariant every earlier in editions[..at] { has_questions_of(earlier, summary.asked) }
 
-    user = surveys.first_where(each => each.edition.number == number) else panic("it's in use")
-    summary.add_edition(user.edition)
+    summary.add_edition(edition)
   }
 
   summary

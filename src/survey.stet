@@ -99,3 +99,33 @@ pub spec fn share_editions(surveys: [Survey]) -> Bool {
     }
   }
 }
+
+// Each survey's edition is listed once, lowest number first, and no other is.
+pub spec fn are_editions_of(editions: [Edition], surveys: [Survey]) -> Bool {
+  editions.sorted((a, b) => a.number < b.number)
+    and editions.all_distinct(edition => edition.number)
+    and every survey in surveys { editions.has(survey.edition) }
+    and every edition in editions {
+      any survey in surveys { survey.edition == edition }
+    }
+}
+
+pub fn editions_in_use(surveys: [Survey]) -> List<Edition> {
+  proved require share_editions(surveys)
+
+  claim are_editions_of(result, surveys)
+
+  var editions = List<Edition>()
+  numbers = Set.of(surveys.map(each => each.edition.number)).keys().sorted()
+  prove every survey in surveys { numbers.has(survey.edition.number) }
+  for at, number in numbers {
+    invariant editions.size == at and every i, edition in editions {
+      edition.number == numbers[i] and any survey in surveys { survey.edition == edition }
+    }
+
+    user = surveys.first_where(each => each.edition.number == number) else panic("it's in use")
+    editions.push(user.edition)
+  }
+
+  editions
+}
