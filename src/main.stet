@@ -10,6 +10,7 @@ import ./reports
 import ./selection { Judged, Selection, counted }
 import ./sheet { Sheet }
 import ./survey { Survey }
+import ./wide { wide_table }
 
 // No part is joined unless its message was checked.
 claim never uses Joiner.add_intact except [inbox.add_message]
@@ -17,11 +18,11 @@ claim never uses Joiner.add_intact except [inbox.add_message]
 // Decodes water point surveys from text messages. An inbox is a CSV file with the columns sender
 // and text. Each command prints CSV.
 type Command =
-  | table(inboxes: Inboxes, Options, Selection)   // list every answer
-  | rates(inboxes: Inboxes, Options, Selection)   // sum up each question
+  | table(inboxes: Inboxes, Options, Selection, Layout)  // list every answer
+  | rates(inboxes: Inboxes, Options, Selection)  // sum up each question
   | visits(inboxes: Inboxes, Options, Selection)  // list each survey, and whether it's counted
-  | compare(inboxes: Inboxes, Options)            // check complete surveys against the old unpacker
-  | resend(inboxes: Inboxes)                      // list the parts to request again
+  | compare(inboxes: Inboxes, Options)  // check complete surveys against the old unpacker
+  | resend(inboxes: Inboxes)  // list the parts to request again
 
 type Inboxes = List<cli.File> where it.size > 0
 
@@ -29,8 +30,13 @@ data Options {
   editions: cli.File,  // the folder that has a JSON file for each edition
 }
 
+data Layout {
+  wide: Bool,  // print a row for each survey, with a column for each question outside any group
+}
+
 Command is cli.Cli
 Options is cli.Cli { editions as "-e --editions FOLDER" }
+Layout is cli.Cli
 
 data BadInput { message: Text }
 
@@ -184,7 +190,9 @@ fn compare_all(inboxes: [cli.File], options: Options) -> Outcome {
 
 fn run(command: Command) -> Outcome {
   match command {
-    :table(inboxes, options, selection) =>
+    :table(inboxes, options, selection, layout) if layout.wide =>
+      report_on(inboxes, options, selection, judged => wide_table(counted(judged)))
+    :table(inboxes, options, selection, _) =>
       report_on(inboxes, options, selection, judged => reports.answer_table(counted(judged)))
     :rates(inboxes, options, selection) =>
       report_on(inboxes, options, selection, judged => reports.rates(counted(judged)))
