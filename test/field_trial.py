@@ -172,6 +172,14 @@ expect_rows("table", map(unmarked, run("table", "-e", "editions")), map(unmarked
 expect_rows("resend", run("resend"), requests)
 expect_rows("compare", run("compare", "-e", "editions"), compared)
 
+# Every edition names its questions q0 to q9, whatever their types.
+wide = collections.defaultdict(list)
+for *survey, _, entry, status, value in table:
+    if not entry:
+        wide[tuple(survey)].append(value if status == "answered" else status)
+wide_rows = [[*survey, *cells] for survey, cells in wide.items()]
+expect_rows("table --wide", map(unmarked, run("table", "--wide", "-e", "editions")), map(unmarked, wide_rows))
+
 pools = collections.defaultdict(list)
 for number, edition in editions.items():
     for section in edition["questions"]:

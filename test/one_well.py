@@ -1,5 +1,5 @@
 #!/usr/bin/env python3
-"""Runs the built program, $PROGRAM, with --latest on 100,000 surveys that are all of one well."""
+"""Runs the built program, $PROGRAM, with --latest and --wide on 100,000 surveys that are all of one well."""
 
 import collections
 import csv
@@ -47,6 +47,12 @@ uses = collections.Counter(row[-1] for row in run("visits"))
 assert uses == dict(outside=a_day, older=SURVEYS - 2 * a_day, replaced=a_day - 1, counted=1), uses
 assert [row[-1] for row in run("table") if row[3] == "remarks"] == [str(SURVEYS - 1)]
 assert run("rates")[0] == "well,1,,,,1,0,0,0".split(",")
+
+start = time.monotonic()
+arguments = [os.environ["PROGRAM"], "table", "-e", "editions", "--wide", "inbox.csv"]
+wide = csv.DictReader(subprocess.check_output(arguments, text=True, timeout=30).splitlines())
+print(f"table --wide: {time.monotonic() - start:.1f} s")
+assert [row["remarks"] for row in wide] == [str(count) for count in range(SURVEYS)]
 
 # Without their well, they're all unplaced, and the count is in plain digits.
 pathlib.Path("editions/1.json").write_text(json.dumps(edition).replace('"well"', '"site"'))

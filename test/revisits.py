@@ -3,6 +3,7 @@
 
 A slow model works out `visits` from the plain table. Then `table` and `rates` have to print just
 what they print, with no options, for inboxes that have only the counted surveys' messages.
+`table --wide` has to be the plain table, reshaped.
 """
 
 import collections
@@ -23,6 +24,7 @@ import wellpack
 
 rng = random.Random(2027)
 DAYS = ["2020-01-01", "2026-12-31", "2027-01-01", "2027-01-02", "2027-01-31", "2027-02-01", "2147-09-27"]
+STATUSES = ["refused", "skipped", "lost"]
 WELLS = [1, 2, 9, 10, 100, *range(200, 240)]
 
 well = {"name": "well", "type": "number", "min": 1, "max": 999}
@@ -57,6 +59,8 @@ def make_answer(question):
             return rng.choice([question["min"], *WELLS])
         case "date":
             return rng.choice(DAYS)
+        case "text" if rng.random() < 0.1:
+            return rng.choice(STATUSES)
         case "text":
             return "".join(rng.choices("abc", k=rng.choice([0, 3, 132, 300])))
         case "group":
@@ -131,6 +135,19 @@ def use_of(visit, first, last, latest):
     return "counted"
 
 
+def reshaped(table):
+    """Returns the heading and the rows that `table --wide` should print for these plain rows."""
+    surveys = collections.defaultdict(dict)
+    for *survey, name, entry, state, value in table:
+        if not entry:
+            words = f'"{value}"' if value in STATUSES else value
+            surveys[tuple(survey)][name] = words if state == "answered" else state
+    by_edition = sorted(surveys, key=lambda survey: int(survey[2]))
+    names = list(dict.fromkeys(name for survey in by_edition for name in surveys[survey]))
+    rows = [[*survey, *(answers.get(name, "") for name in names)] for survey, answers in surveys.items()]
+    return [["sender", "survey", "edition", *names], *rows]
+
+
 seen = collections.Counter()
 for first, last, latest in itertools.product([None, "2027-01-01"], [None, "2027-01-01", "2027-01-31"], [False, True]):
     options = ["--from", first] * bool(first) + ["--to", last] * bool(last) + ["--latest"] * latest
@@ -147,6 +164,10 @@ for first, last, latest in itertools.product([None, "2027-01-01"], [None, "2027-
     counted = [(survey, text) for survey, text in inbox if uses.get(survey) == "counted"]
     for command in ("table", "rates"):
         assert done[command].stdout == run(command, [], counted).stdout, (command, options)
+
+    wide = run("table", ["--wide", *options], inbox)
+    assert list(csv.reader(io.StringIO(wide.stdout))) == reshaped(rows_of(done["table"])), options
+    assert wide.stderr == done["table"].stderr, options
 
     unplaced = list(uses.values()).count("unplaced")
     for command, each in done.items():
