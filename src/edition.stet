@@ -66,6 +66,20 @@ pub spec fn have_distinct_names(questions: [Question]) -> Bool {
   }
 }
 
+pub proof fn sections_have_distinct_names(sections: [Section]) {
+  require have_distinct_names(questions_in(sections))
+
+  claim sections.all_distinct(section => section.question.name)
+
+  if sections.last() is some(last) {
+    earlier = sections[..sections.size - 1]
+    prove questions_in(sections) == questions_in(earlier) + [last.question] + last.members
+    sections_have_distinct_names(earlier)
+    prove every section in earlier { questions_in(earlier).has(section.question) }
+    prove questions_in(sections)[questions_in(earlier).size] == last.question
+  }
+}
+
 // `json` is the file that it was read from, which the old unpacker reads for itself.
 pub type Edition {
   pub readonly number: Number,

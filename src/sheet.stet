@@ -1,19 +1,23 @@
-// A CSV file that's being written. It keeps a list of the rows below its header, so that a report
-// can claim what they are. Turning those rows into text is only tested.
+// A CSV file that's being written. It keeps its header and a list of the rows below it, so that a
+// report can claim what they are. Turning them into text is only tested.
 import csv
 import ./bundle { SurveyId }
 
 pub type Row = [[u8]]
 
-pub type Sheet { out: csv.Writer, pub readonly rows: ProofOnly<[Row]> }
+pub type Sheet {
+  out: csv.Writer,
+  pub readonly header: ProofOnly<Row>,
+  pub readonly rows: ProofOnly<[Row]>,
+}
 
 // Texts come from the field, so they're written in a way that a spreadsheet won't run.
 pub fn Sheet.new(header: [Text]) -> Sheet {
-  claim result.rows.is_empty()
+  claim result.header == header and result.rows.is_empty()
 
   var out = csv.Writer.for_people(',', line_ending: :lf)
   out.write_row(header)
-  Sheet { out, rows: proof_only([]) }
+  Sheet { out, header: proof_only(header), rows: proof_only([]) }
 }
 
 pub fn Sheet.add(edit self, cells: [Text]) {

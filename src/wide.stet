@@ -1,17 +1,59 @@
 // The table with a row for each survey, and a column for each question outside any group.
 import ./answers { Answer }
-import ./edition { Edition, Question }
-import ./sheet { Sheet }
+import ./edition { Edition, Question, in_words, sections_have_distinct_names }
+import ./sheet { Row, Sheet, row_about }
 import ./survey { Survey, editions_in_use, share_editions }
+
+spec fn names_asked(editions: [Edition]) -> [Text] {
+  editions.flat_map(edition => edition.sections.map(section => section.question.name))
+}
+
+// Each name once, where it first appears.
+spec fn without_repeats(names: [Text]) -> [Text] {
+  last = names.last() else return []
+  earlier = names[..names.size - 1]
+  without_repeats(earlier) + if earlier.has(last) { [] } else { [last] }
+}
 
 // Returns the names that head the questions' columns, in order.
 fn columns_of(editions: [Edition]) -> Set<Text> {
-  Set.of(editions.flat_map(edition => edition.sections.map(section => section.question.name)))
+  claim result.keys() == without_repeats(names_asked(editions))
+
+  names = editions.flat_map(edition => edition.sections.map(section => section.question.name))
+  var columns = Set<Text>()
+  for at, name in names {
+    invariant columns.keys() == without_repeats(names[..at])
+    invariant every other: Text { columns.has(other) == names[..at].has(other) }
+
+    columns.add(name)
+  }
+
+  columns
+}
+
+spec fn cell_words(question: Question, answer: Answer) -> [u8] {
+  match answer {
+    :answered(value) => {
+      words = in_words(question, value)
+      is_status = words == "refused" or words == "skipped" or words == "lost"
+      if is_status { ['"'] + words + ['"'] } else { words }
+    }
+    :refused => "refused"
+    :skipped => "skipped"
+    :lost => "lost"
+  }
 }
 
 // There's no status column here, so an answer that's one of the statuses' words is put in double
 // quotes, which no text that a monitor types can have.
 fn cell_of(question: Question, answer: Answer) -> Text {
+  claim result == cell_words(question, answer)
+
+  // Nothing passes for a status that it doesn't have.
+  claim (result == "refused") == (answer is :refused)
+  claim (result == "skipped") == (answer is :skipped)
+  claim (result == "lost") == (answer is :lost)
+
   match answer {
     :answered(value) => {
       words = question.describe(value)
@@ -23,9 +65,25 @@ fn cell_of(question: Question, answer: Answer) -> Text {
   }
 }
 
+// The survey's own answer to its own question of this name, or a blank if it has no such question
+// outside a group.
+spec fn cell_under(name: Text, survey: Survey) -> [u8] {
+  sections = survey.edition.sections
+  at = sections.find_where(section => section.question.name == name) else return ""
+  cell_words(sections[at].question, survey.responses[at].answer)
+}
+
 fn cells_under(columns: Set<Text>, survey: Survey) -> List<Text> {
+  claim result == columns.keys().map(name => cell_under(name, survey))
+
   var cells = List.filled(columns.size, Text(""))
+  proof sections_have_distinct_names(survey.edition.sections)
   for at, section in survey.edition.sections {
+    invariant cells.size == columns.size and every column, name in columns.keys() {
+      is_done = any earlier in survey.edition.sections[..at] { earlier.question.name == name }
+      cells[column] == if is_done { cell_under(name, survey) } else { "" }
+    }
+
     column = columns.position(section.question.name) else panic("each question has a column")
     cells[column] = cell_of(section.question, survey.responses[at].answer)
   }
@@ -33,11 +91,28 @@ fn cells_under(columns: Set<Text>, survey: Survey) -> List<Text> {
   cells
 }
 
+spec fn wide_row(names: [Text], survey: Survey) -> Row {
+  row_about(survey.id, names.map(name => cell_under(name, survey)))
+}
+
 pub fn wide_table(surveys: [Survey]) -> Sheet {
   proved require share_editions(surveys)
 
+  // Each survey has one row, in order, and each cell is about the question that heads its column.
+  spec names = without_repeats(names_asked(editions_in_use(surveys)))
+  claim result.header == ["sender", "survey", "edition"] + names
+  claim result.rows == surveys.map(survey => wide_row(names, survey))
+
+  // No row is longer or shorter than the heading.
+  claim every row in result.rows { row.size == result.header.size }
+
   columns = columns_of(editions_in_use(surveys))
   var out = Sheet(["sender", "survey", "edition"] + columns.keys())
-  for survey in surveys { out.add_about(survey.id, cells_under(columns, survey)) }
+  for at, survey in surveys {
+    invariant out.rows == surveys[..at].map(earlier => wide_row(names, earlier))
+
+    out.add_about(survey.id, cells_under(columns, survey))
+  }
+
   out
 }
