@@ -73,10 +73,7 @@ pub proof fn sections_have_distinct_names(sections: [Section]) {
 
   if sections.last() is some(last) {
     earlier = sections[..sections.size - 1]
-    prove questions_in(sections) == questions_in(earlier) + [last.question] + last.members
     sections_have_distinct_names(earlier)
-    prove every section in earlier { questions_in(earlier).has(section.question) }
-    prove questions_in(sections)[questions_in(earlier).size] == last.question
   }
 }
 
