@@ -30,8 +30,6 @@
 - A group whose size is refused, skipped or lost has no entries, so its questions add no rows and no counts.
 - A survey that doesn't fit its edition, or whose edition has no file, is left out of `table`, `rates` and `visits` whole. It has its warning and exit code 1 whatever the options, and it displaces no other survey.
 - A partial survey's answers count in the rates, so a rate near the end of the questionnaire may rest on fewer surveys. Its `lost` column says how many fewer. For a question in a group, see the group's own `lost` too.
-- `table --wide` has the columns `sender,survey,edition`, and then one for each name of a question outside any group. They come from the editions of the surveys that are shown, lowest number first, each in the order asked. A group's column has its number of entries.
-- A cell of `table --wide` has the answer as `table` gives it, or else `refused`, `skipped` or `lost`. It's blank for an empty text, or if the survey's edition has no such question outside a group. Only `table` takes `--wide`.
 - In `table --wide`, a question that's named `sender`, `survey` or `edition` has a column of its own, so that heading appears twice.
 - A DATE is a real day written as YYYY-MM-DD. Any other, or `--from` after `--to`, gives exit code 2 and no output. If an option is given twice, only its last value is read.
 - A badly formed row of an inbox stops the command, since a stray quote can hide the rows after it. If the gateway doesn't quote its texts, anyone who texts it a comma can cause that.

@@ -6,6 +6,7 @@ Decodes water point surveys that field monitors pack into text messages. It join
 Build it with `stet build`, which needs Python 3.11 and a C compiler. Keep tmp/main.foreign beside the program.
 
     tmp/main table -e editions example/inbox.csv
+    tmp/main table -e editions --wide example/inbox.csv
     tmp/main rates -e editions example/inbox.csv
     tmp/main visits -e editions --from 2027-01-01 --to 2027-01-31 --latest example/inbox.csv
     tmp/main compare -e editions example/inbox.csv
@@ -16,6 +17,7 @@ An inbox is a CSV file with the columns `sender` and `text`. Name several to joi
 | Command | Prints a row for |
 |-|-|
 | `table` | each question of each survey, and of each entry in a group, with its status and its value |
+| `table --wide` | each survey that `table` shows, with a column for each question outside any group |
 | `rates` | each option of each choice, with its percent of the answers. Other questions get their counts alone |
 | `visits` | each survey that `table` shows with no options: its well and date, whether it's complete, and its use |
 | `compare` | each complete survey: whether the old unpacker reads it the same, and whether it repacks to its messages |
@@ -29,6 +31,19 @@ To pack a survey as a monitor's phone does:
 
     echo '{"well": 37, "visited": "2027-01-04", "status": "working", "households": null, "remarks": ""}' |
       python3 legacy/wellpack.py pack editions/1.json
+
+## One row for each survey
+`table --wide` is for sorting and filtering in a spreadsheet. It has the same surveys as `table`, in the same order, and the same options, warnings and exit codes. No other command takes `--wide`.
+
+    sender,survey,edition,well,visited,status,fault
+    0700000001,D7BRV5,1,7,2027-01-04,working,skipped
+    0700000002,C5B9P2,1,8,2027-01-05,broken,refused
+
+After the first three columns comes one for each question outside any group. They're taken from the editions of the surveys that are shown, lowest number first, and in the order asked. Questions with the same name share a column, whatever their types or options. A group's column has its number of entries, and the questions inside it are in the plain `table` alone.
+
+A cell has the answer as `table` gives it, or else `refused`, `skipped` or `lost`. It's blank if the answer is an empty text, or if the survey's edition has no such question outside a group.
+
+**An answer that is itself one of those three words is shown in double quotes,** whether it's a text or an option. So `"lost"` is what the monitor answered, and `lost` means that a part is missing.
 
 ## Counting wells, or one period
 `table`, `rates` and `visits` take `--from DATE`, `--to DATE` and `--latest`, in any combination. A DATE is written as YYYY-MM-DD, and a period includes both its ends. `table` and `rates` report on the counted surveys alone, and `visits` shows the choice.
@@ -76,8 +91,9 @@ These hold for any edition, any answers and any messages. The claims have their 
 - **With `--latest`, a well that has a dated survey in the period counts exactly once,** and no survey of it in the period has a later date than the one that's counted.
 - The surveys that are picked out for `table` and `rates` are just the counted ones, whole and in their order. That the commands then print what they would if no others had arrived is only tested.
 
-**Reports (1, 2, 7, 10)**
+**Reports (1, 2, 7, 10, 11, 12)**
 - `table` has one row for each answer, with its own survey, question, entry, status and value.
+- `table --wide` has the heading given above, and one row for each survey, in order, with a cell for every column. Each cell is as given above for its row's survey and the question that heads its column. It's exactly `refused`, `skipped` or `lost` just when that's the answer's status.
 - `rates` counts each answer once, as what it is, in the one tally for its question's name and options, and prints those counts. A rate is an option's share of the answers, to the nearest 0.1%, and a refusal, a skip or a loss can't move it.
 - `visits` has one row for each survey, with its own well, date and use, in the order given above. It says `yes` just when no part is lacking.
 - `compare` has a row for each complete survey whose edition is known. It gives the old unpacker a survey's own messages and edition, and prints `same` only if that returned just the table's answers and refusals, in order. It says that a survey repacks only if those answers give every one of its messages. The run is flagged unless every complete survey was compared, was the same and repacked.
@@ -90,9 +106,9 @@ The proofs begin at a message's sender and text, and at an edition's parsed JSON
 ## What's only tested
 - Reading an inbox's CSV and an edition's JSON, and that a valid edition is accepted.
 - What's made of a message that's damaged in its header, or cut at the end of it. If no header is found, the part is still requested, as `missing`, unless nothing else of its survey came.
-- Writing the rows as CSV, with their headings, the order of the rates, and that the surveys are in the order in which they were first heard of, which decides the one that stands as a correction.
+- Writing the rows as CSV, every heading but the wide table's, the order of the rates, and that the surveys are in the order in which they were first heard of, which decides the one that stands as a correction.
 - Reading the options, and that each command passes them and its inboxes to the right report, its warnings and its exit code.
 - That `compare` says `same` when the two do agree, and how it words a difference.
 - All of the Python.
 
-test/field_trial.py packs 2,000 surveys of 99 made-up editions, from 50 senders, with the old packer, then loses, repeats, cuts and shuffles the messages, and checks every row of `table`, `rates`, `compare` and `resend` against what was filled in. test/revisits.py checks `visits` against a slow model with each mix of the options, and that `table` and `rates` print what they do for the counted surveys' messages alone. test/large.py runs 40,000 surveys, which take under a second to decode, and about 7 seconds to compare. test/one_well.py runs `--latest` on 100,000 surveys of one well, which takes under a second.
+test/field_trial.py packs 2,000 surveys of 99 made-up editions, from 50 senders, with the old packer, then loses, repeats, cuts and shuffles the messages, and checks every row of `table`, `table --wide`, `rates`, `compare` and `resend` against what was filled in. test/revisits.py checks `visits` against a slow model with each mix of the options, that `table` and `rates` print what they do for the counted surveys' messages alone, and that `table --wide` is `table` reshaped. test/large.py runs 40,000 surveys, which take under a second to decode, and about 7 seconds to compare. test/one_well.py runs `--latest` and `--wide` on 100,000 surveys of one well, and each takes under a second.
