@@ -68,37 +68,41 @@ A partial survey competes like any other, and if it's counted, its lost answers 
 - A survey with the wrong well or date isn't replaced by one with the right ones. One that's dated years ahead stays its well's latest, unless `--to` rules it out.
 
 ## What's proved
-These hold for any edition, any answers and any messages. The claims have their own account of FORMAT.md, down to the width of a code and the answers that pass a test, and don't use the code's. The numbers are those of the rules in NOTES.md.
+These hold for any edition, any answers and any messages. The proofs have their own account of FORMAT.md, and don't borrow the code's. The numbers are those of the rules in NOTES.md.
 
-**Editions.** An edition that's accepted has the questions and codes that its JSON gives, and each test passes on just the answers that the JSON says.
+The proofs begin at a message's sender and text, and at an edition's parsed JSON. They end at a report's rows, before those are written as CSV, and at the flag that becomes the exit code. Each step below is proved by itself. That a command hands one step's result to the next is only tested.
+
+**Editions.** An edition that's accepted has the questions and codes that its JSON gives, and each `when` test passes on just the answers that the JSON says.
 
 **Messages and joining (3, 5, 6)**
 - A message is taken as intact just when it's exactly what a phone writes for one part, with the right size and check. No other message's characters are joined. One that's damaged after its header still names its part.
-- Each part goes in its own slot of its own sender's survey, whatever the order and the repeats, and whatever else arrives. A part is lacking just when no intact copy came, two copies differ, or the parts together don't give the survey's code.
+- Each part is joined to its own sender's survey, in its own place, whatever the order and the repeats, and whatever else arrives. A part is lacking just when no intact copy came, two intact copies differ, or the parts together don't give the survey's code.
 - `resend` has a row for each lacking part of each survey that a message named, and no others. The exception is a survey known only from damaged messages, if an intact one has the same sender, edition and code but another count of parts.
 
 **Decoding (1, 3, 4, 5)**
-- **A valid survey is never refused,** whichever of its parts arrive. If they all do, it's read exactly as it was filled in. Decoding never panics, and always ends.
+- **A valid survey is decoded** if any of its parts arrives intact. If they all do, it's read exactly as it was filled in.
 - **Nothing is guessed.** Only the parts before the first gap are read, and each answer, refusal and skip that's shown is the monitor's own.
-- These two suppose that no message passes its check under a survey's header unless it was written for that survey. That can fail in two ways, which are known limits in NOTES.md. About one changed message in 46,656 passes its check. The survey's code is a second check of its characters, though not of its edition, and only once every part has come. And about one pair of surveys in two billion has the same code.
-- **The statuses stay apart.** A question is skipped just when one of its tests is known to fail, and refused just when it was asked and `*` was sent. It's lost only if the gap cuts off its answer or one that it depends on. A complete survey has nothing lost, and is accepted only if it's valid.
-- **A complete survey repacks** to the characters that were joined from its parts, and packing it always returns.
-- **A survey is read with the edition that it names.** Each one of which a part came intact is decoded once, or is flagged as left out.
+- **The statuses stay apart.** A question is skipped just when one of its tests is known to fail, and refused just when it was asked and `*` was sent. It's lost only if its answer, or one that it depends on, doesn't come whole before the first gap.
+- **A complete survey repacks** to the characters that were joined from its parts. It's accepted only if it's valid, and has nothing lost.
+- **A survey is read with the edition that it names.** If any of its parts came intact, it's decoded once, or else flagged as left out.
+- Decoding and packing always end, and never crash. A crash in another step isn't ruled out, but would stop the command before it printed any rows.
+
+That a valid survey is decoded, and that nothing is guessed, rest on two things that the program can't check:
+- **The edition's file is the one that the phone used.** If you change a file once it's in use, say by reordering its options, old surveys can show wrong answers with no warning, and `compare` still says `same`. So give a changed questionnaire a new number.
+- **A message that passes its check is unchanged, and belongs to the survey that it names.** About one changed message in 46,656 passes. The survey's code then catches changed answers, but only once every part has come, and it doesn't cover the edition's number. And about one pair of surveys in two billion has the same code. NOTES.md has an example of each.
 
 **Choosing the surveys (8, 9, 10)**
-- A survey's well and date are its own answers to those two questions, and a refusal, a skip, a loss and a question that the edition lacks stay apart.
-- Each decoded survey gets one use, by the table above.
-- **With `--latest`, a well that has a dated survey in the period counts exactly once,** and no survey of it in the period has a later date than the one that's counted.
-- The surveys that are picked out for `table` and `rates` are just the counted ones, whole and in their order. That the commands then print what they would if no others had arrived is only tested.
+- A survey's well and date are its own answers to those two questions. A refusal, a skip, a loss and a question that the edition lacks stay apart.
+- Each decoded survey gets one use, by the table above. That the surveys are kept in the order in which they were first heard of, which decides the one that's `replaced`, is only tested.
+- **With `--latest`, a well that has a dated survey in the period counts exactly once,** by a survey of its latest date there. Only decoded surveys that show their well and date compete. So if the newest one lacks its first part, or is left out, an older visit is counted.
+- The surveys that are picked out for `table` and `rates` are just the counted ones, whole and in order. That the commands then print what they would if no others had arrived is only tested.
 
 **Reports (1, 2, 7, 10, 11, 12)**
 - `table` has one row for each answer, with its own survey, question, entry, status and value.
-- `table --wide` has the heading given above, and one row for each survey, in order, with a cell for every column. Each cell is as given above for its row's survey and the question that heads its column. It's exactly `refused`, `skipped` or `lost` just when that's the answer's status.
-- `rates` counts each answer once, as what it is, in the one tally for its question's name and options, and prints those counts. A rate is an option's share of the answers, to the nearest 0.1%, and a refusal, a skip or a loss can't move it.
-- `visits` has one row for each survey, with its own well, date and use, in the order given above. It says `yes` just when no part is lacking.
-- `compare` has a row for each complete survey whose edition is known. It gives the old unpacker a survey's own messages and edition, and prints `same` only if that returned just the table's answers and refusals, in order. It says that a survey repacks only if those answers give every one of its messages. The run is flagged unless every complete survey was compared, was the same and repacked.
-
-The proofs begin at a message's sender and text, and at an edition's parsed JSON. They end at a report's rows, as lists of cells, and at the flag that becomes the exit code. Apart from decoding and packing, they're about the calls that return: a bug that panicked would stop the command before it printed any rows.
+- `table --wide` has the heading given above, and one row for each survey, in order, with a cell for every column. Each cell is about its own row's survey and its own column's question, as given above. It's exactly `refused`, `skipped` or `lost` just when that's its status.
+- `rates` counts each answer, refusal, skip and loss once, as what it is, under its question's name and options. A rate is an option's share of the answers alone, to the nearest 0.1%.
+- `visits` has one row for each survey, with its own well, date and use, in the order given above. Its `complete` column says `yes` just when no part is lacking.
+- `compare` has a row for each complete survey whose edition is known, and gives the old unpacker that survey's own messages and edition. It says `same` only if the old unpacker returned just the answers and refusals that `table` shows, in order. It says that a survey repacks only if those answers give every one of its messages. The run is flagged unless every complete survey was compared, was the same and repacked.
 
 ## What's checked at run time
 `compare` checks, on every complete survey, that the repacked messages are the original ones, headers and all.
@@ -108,7 +112,7 @@ The proofs begin at a message's sender and text, and at an edition's parsed JSON
 - What's made of a message that's damaged in its header, or cut at the end of it. If no header is found, the part is still requested, as `missing`, unless nothing else of its survey came.
 - Writing the rows as CSV, every heading but the wide table's, the order of the rates, and that the surveys are in the order in which they were first heard of, which decides the one that stands as a correction.
 - Reading the options, and that each command passes them and its inboxes to the right report, its warnings and its exit code.
-- That `compare` says `same` when the two do agree, and how it words a difference.
+- That `compare` says `same` when the two do agree, and `yes` when a survey does repack, and how it words a difference.
 - All of the Python.
 
 test/field_trial.py packs 2,000 surveys of 99 made-up editions, from 50 senders, with the old packer, then loses, repeats, cuts and shuffles the messages, and checks every row of `table`, `table --wide`, `rates`, `compare` and `resend` against what was filled in. test/revisits.py checks `visits` against a slow model with each mix of the options, that `table` and `rates` print what they do for the counted surveys' messages alone, and that `table --wide` is `table` reshaped. test/large.py runs 40,000 surveys, which take under a second to decode, and about 7 seconds to compare. test/one_well.py runs `--latest` and `--wide` on 100,000 surveys of one well, and each takes under a second.
