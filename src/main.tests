@@ -683,3 +683,70 @@ test "a question that's named like one of the first three columns has its own" w
     ])
   })
 }
+
+// The tests below are of the order in which the rows are taken.
+fn with_three_statuses(scene: fn()) {
+  with_short_editions([], () => {
+    write_edition(1, [well, visited, status.replace(`"broken"`, `"partial", "broken"`)[..]])
+    scene()
+  })
+}
+
+fn write_timed_rows(name: Str, rows: [Str]) {
+  write_file(name, "received,sender,text\n{rows.join("\n")}\n")
+}
+
+test "a correction stands even if the newest message is listed first" with scenarios {
+  with_three_statuses(() => {
+    write_timed_rows("inbox.csv", [
+      "2027-01-04T15:00,0700000001,WP1 OKO6RR 1/1 061Z41 ZA6",
+      "2027-01-04T09:00,0700000001,WP1 D7BRV5 1/1 061Z40 J3G",
+    ])
+    expect run_command("visits -e editions --latest inbox.csv") == printed([
+      visits_header,
+      "7,2027-01-04,0700000001,D7BRV5,1,yes,replaced",
+      "7,2027-01-04,0700000001,OKO6RR,1,yes,counted",
+    ])
+  })
+}
+
+test "rows are ordered across inboxes, and equal times keep their order" with scenarios {
+  with_three_statuses(() => {
+    write_timed_rows("new.csv", [
+      "2027-01-05T08:00,0700000001,WP1 D7BRV5 1/1 061Z40 J3G",
+      "2027-01-04 15:00:30,0700000001,WP1 HPRU2L 1/1 061Z42 62P",
+      "2027-01-04 15:00:00,0700000002,WP1 59EJ4X 1/1 071Z40 8Z8",
+    ])
+    write_timed_rows("old.csv", [
+      "2027-01-04T15:00,0700000002,WP1 SA9JP3 1/1 071Z41 SAC",
+      "2027-01-04T09:00,0700000001,WP1 D7BRV5 1/1 061Z40 J3G",
+      "2027-01-04T08:00,0700000001,WP1 44VLIO 1/1 081Z40 E46",
+    ])
+    expect run_command("table -e editions --wide --latest new.csv old.csv") == printed([
+      "sender,survey,edition,well,visited,status",
+      "0700000001,44VLIO,1,9,2027-01-04,working",
+      "0700000002,SA9JP3,1,8,2027-01-04,partial",
+      "0700000001,HPRU2L,1,7,2027-01-04,broken",
+    ])
+  })
+}
+
+test "rows without a time come last, with no warning" with scenarios {
+  with_three_statuses(() => {
+    write_rows("typed.csv", ["0700000001,WP1 HPRU2L 1/1 061Z42 62P"])
+    write_timed_rows("inbox.csv", [
+      "04/01/2027 15:00,0700000002,WP1 Y6UHXP 1/1 071Z42 B0K",
+      "2027-02-30T09:00,0700000002,WP1 SA9JP3 1/1 071Z41 SAC",
+      "2027-03-01T09:00,0700000002,WP1 59EJ4X 1/1 071Z40 8Z8",
+      "2027-01-04T09:00,0700000001,WP1 D7BRV5 1/1 061Z40 J3G",
+    ])
+    expect run_command("visits -e editions --latest typed.csv inbox.csv") == printed([
+      visits_header,
+      "7,2027-01-04,0700000001,D7BRV5,1,yes,replaced",
+      "7,2027-01-04,0700000001,HPRU2L,1,yes,counted",
+      "8,2027-01-04,0700000002,59EJ4X,1,yes,replaced",
+      "8,2027-01-04,0700000002,Y6UHXP,1,yes,replaced",
+      "8,2027-01-04,0700000002,SA9JP3,1,yes,counted",
+    ])
+  })
+}
