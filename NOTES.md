@@ -17,12 +17,14 @@
 10. Every decoded survey is in `visits` once, and no well or date is guessed.
 11. Each survey that `table` shows with the same options has exactly one row in `table --wide`, with a cell for every column.
 12. Each cell of `table --wide` is about its own row's survey and its own column's question, whichever editions are mixed.
+13. If every row has a different `received` time, the order of the rows and of the inboxes changes no report.
 
 ## Other rules
 - The editions and the messages are as FORMAT.md gives them.
 - Parts belong together if their sender, edition, survey code and count of parts are the same. Senders are compared as the gateway spells them, so +254 7… and 07… are two people.
 - A message that arrives twice counts once. So does a whole survey that one sender sends twice.
 - Spaces around a sender or a message are dropped.
+- A time under `received` runs from 00:00:00 to 23:59:59, so `24:00` and a leap second aren't times. Times are compared as they're written, so an hour that repeats when the clocks go back can be out of order.
 - A message that fails its check gives no answers, and a good copy replaces it whenever that arrives. But if the damage changed its edition or survey code, it can't be told from another survey's, so it's requested until someone removes it from the inbox.
 - A survey known only from damaged messages is in `resend` alone. One of which nothing arrived can't be listed.
 - If two copies of a part pass their checks and differ, that part is in conflict. If all the parts arrive but don't give the survey's code, they all are. A conflict counts as a gap, and lasts until someone removes the wrong message from the inbox.

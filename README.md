@@ -14,6 +14,8 @@ Build it with `stet build`, which needs Python 3.11 and a C compiler. Keep tmp/m
 
 An inbox is a CSV file with the columns `sender` and `text`. Name several to join parts that came on different days. `-e` is a folder with a JSON file for each edition.
 
+Every command takes the rows of all its inboxes in order of the column `received`, and a survey is first heard of at the first row that names it, even in a damaged message. A time is a real day and time, written like `2027-01-04T09:12`, with `T` or a space, and with or without seconds. Spaces around it are dropped. Rows with equal times stay as they're listed, with the inboxes in the order in which you name them.
+
 | Command | Prints a row for |
 |-|-|
 | `table` | each question of each survey, and of each entry in a group, with its status and its value |
@@ -64,7 +66,7 @@ A partial survey competes like any other, and if it's counted, its lost answers 
 
 **Limits**
 - **Messages can overtake each other.** Nothing in a message says that it's a correction, or when it was sent. If a correction arrives before the survey that it corrects, the wrong one is counted. Sending the correction again doesn't help, since a repeat or a late part doesn't move a survey. Send one that differs in some answer, or remove the wrong one from the inbox.
-- A survey is first heard of at the first row that names it, even in a damaged message, with the inboxes read in the order in which you name them. So name the oldest first.
+- **A row without a time comes after all those with one, with no warning.** That's any row with something else under `received`, such as `04/01/2027 15:00`, a time zone or a fraction of a second, and every row of an inbox with no such column. So an original without a time replaces a correction that has one. Those rows stay as they're listed, so put the oldest first, and name the oldest inbox first.
 - A survey with the wrong well or date isn't replaced by one with the right ones. One that's dated years ahead stays its well's latest, unless `--to` rules it out.
 
 ## What's proved

@@ -1,23 +1,79 @@
 // Reads the CSV that the text message gateway exports.
 import csv
-import ./bundle { Delivery, Joiner, Part }
-import ./message { Header }
+import time { Date, TimeOfDay }
+import ./bundle { Bundle, Delivery, Joiner, Part }
+import ./message { Header, Message }
 
 pub data Invalid { message: Text }
 
-// A message that carries no usable part.
-pub data SetAside { line: Int, reason: Text }
+// One row of an inbox. `received` is none if it doesn't say when its message came.
+pub type Row {
+  pub readonly file: Str,
+  pub readonly line: Int,
+  received: Moment?,
+  sender: Text,
+  text: Text,
+  message: Message,
+}
+  claim @message == message.parse(@text)
 
-// Adds the inbox's messages to the joiner, and returns those that it had to set aside.
-pub fn read(bytes: [u8], edit joiner: Joiner) -> List<SetAside> {
+// Returns the rows of the inbox that's named `file`, as it lists them.
+pub fn read(file: Str, bytes: [u8]) -> List<Row> {
+  from file
+
   // Anyone can text the gateway, so one message's stray bytes mustn't stop the rest from being
   // read.
   text = bytes.utf8_lossy()
-  add_rows(text, edit joiner) catch csv.ParseError(e) { fail Invalid { message: "{e}" } }
+  read_rows(file, text) catch csv.ParseError(e) { fail Invalid { message: "{e}" } }
 }
 
-fn column(rows: csv.Reader, name: Str) -> Size {
-  rows.names.find(name) else fail Invalid { message: "it has no column named {name}" }
+fn column(reader: csv.Reader, name: Str) -> Size {
+  reader.names.find(name) else fail Invalid { message: "it has no column named {name}" }
+}
+
+// Reads a time such as 2027-01-04T09:12 or 2027-01-04 09:12:30.
+fn parse_time(text: [u8]) -> Moment? {
+  // The sizes rule out a fraction of a second, which TimeOfDay would accept.
+  if text.size is not 16 | 19 or text[10] is not 'T' | ' ' { return none }
+  (try Date.parse(text[..10])).at(try TimeOfDay.parse(text[11..]))
+}
+
+fn read_rows(file: Str, inbox: Str) -> List<Row> {
+  from file
+
+  var reader = csv.named_reader(inbox, ','), rows = List<Row>()
+  sender_column = column(reader, "sender")
+  text_column = column(reader, "text")
+  received_column = reader.names.find("received")
+  while reader.next() {
+    received = if received_column is some(at) { parse_time(reader.row[at].trim()) } else { none }
+    sender = reader.row[sender_column].trim()
+    text = reader.row[text_column].trim()
+    rows.push(Row { file, line: reader.line, received, sender, text, message: message.parse(text) })
+  }
+
+  rows
+}
+
+// Says why the row's message carries no usable part, if it doesn't.
+pub fn Row.why_set_aside(self) -> Text? {
+  claim (result is none) == (message.parse(@text) is :intact(..))
+
+  match @message {
+    :intact(..) => none
+    :damaged(_) => "the message is damaged"
+    :unrelated => "the message isn't part of a survey"
+  }
+}
+
+// Rows without a time tie, after all those with one.
+fn rank(row: Row) -> Int {
+  if row.received is some(moment) { moment.ms() } else { Int.max_value() }
+}
+
+pub fn in_order_received(take rows: List<Row>) -> List<Row> {
+  rows.sort_by_int(rank)
+  rows
 }
 
 spec fn is_from(delivery: Delivery, sender: Str, header: Header) -> Bool {
@@ -26,50 +82,34 @@ spec fn is_from(delivery: Delivery, sender: Str, header: Header) -> Bool {
     and delivery.number == header.part
 }
 
-// Returns why the message had to be set aside, if it did.
-fn add_message(sender: Str, text: Str, edit joiner: Joiner) -> Text? {
+fn add_message(row: Row, edit joiner: Joiner) {
   // A message is delivered once, for the part that its header names, and only an intact one brings
   // any characters.
   spec before = old joiner.deliveries
   claim before.is_prefix_of(joiner.deliveries)
-  claim match message.parse(text) {
+  claim match message.parse(row.text) {
     :intact(header, characters) => joiner.deliveries[before.size..] is [added]
-      and is_from(added, sender, header)
+      and is_from(added, row.sender, header)
       and added.part is some(part)
       and part.characters == characters
-      and part.text == text
+      and part.text == row.text
     :damaged(header) => joiner.deliveries[before.size..] is [added]
-      and is_from(added, sender, header)
+      and is_from(added, row.sender, header)
       and added.part is none
     :unrelated => joiner.deliveries == before
   }
 
-  claim (result is none) == (message.parse(text) is :intact(..))
-
-  match message.parse(text) {
-    :intact(header, characters) => {
-      joiner.add_intact(sender, header, Part { characters, text })
-      none
-    }
-    :damaged(header) => {
-      joiner.add_damaged(sender, header)
-      "the message is damaged"
-    }
-    :unrelated => "the message isn't part of a survey"
+  match row.message {
+    :intact(header, characters) =>
+      joiner.add_intact(row.sender, header, Part { characters, text: row.text })
+    :damaged(header) => joiner.add_damaged(row.sender, header)
+    :unrelated => {}
   }
 }
 
-fn add_rows(inbox: Str, edit joiner: Joiner) -> List<SetAside> {
-  var rows = csv.named_reader(inbox, ','), set_aside = List<SetAside>()
-  sender_column = column(rows, "sender")
-  text_column = column(rows, "text")
-  while rows.next() {
-    sender = rows.row[sender_column].trim()
-    text = rows.row[text_column].trim()
-    if add_message(sender, text, edit joiner) is some(reason) {
-      set_aside.push(SetAside { line: rows.line, reason })
-    }
-  }
-
-  set_aside
+// Returns the surveys in the order in which these rows first name them.
+pub fn join(rows: [Row]) -> List<Bundle> {
+  var joiner = Joiner()
+  for row in rows { add_message(row, edit joiner) }
+  joiner.finish()
 }

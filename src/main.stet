@@ -16,7 +16,7 @@ import ./wide { wide_table }
 claim never uses Joiner.add_intact except [inbox.add_message]
 
 // Decodes water point surveys from text messages. An inbox is a CSV file with the columns sender
-// and text. Each command prints CSV.
+// and text, and may have the column received. Each command prints CSV.
 type Command =
   | table(inboxes: Inboxes, Options, Selection, Layout)  // list every answer
   | rates(inboxes: Inboxes, Options, Selection)  // sum up each question
@@ -53,18 +53,21 @@ fn warn_of_unplaced(judged: [Judged]) {
   warn("{subject} unplaced, for lack of a date or a well")
 }
 
-fn read_inboxes(files: [cli.File]) -> List<Bundle> {
-  var joiner = Joiner()
-  for file in files {
-    bytes = io.read(file.path()) catch e { fail BadInput { message: e.unquoted() } }
-    set_aside = inbox.read(bytes, edit joiner) catch e {
-      fail BadInput { message: "{file.text()}: {e.message}" }
-    }
-
-    for each in set_aside { warn("{file.text()}: line {each.line}: {each.reason}") }
+fn read_inbox(file: cli.File) -> List<inbox.Row> {
+  bytes = io.read(file.path()) catch e { fail BadInput { message: e.unquoted() } }
+  rows = inbox.read(file.text(), bytes) catch e {
+    fail BadInput { message: "{file.text()}: {e.message}" }
   }
 
-  joiner.finish()
+  for row in rows {
+    if row.why_set_aside() is some(reason) { warn("{row.file}: line {row.line}: {reason}") }
+  }
+
+  rows
+}
+
+fn read_inboxes(files: [cli.File]) -> List<Bundle> {
+  inbox.join(inbox.in_order_received(files.flat_map(read_inbox)))
 }
 
 fn read_editions(folder: cli.File) -> List<Edition> {

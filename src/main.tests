@@ -810,3 +810,20 @@ test "every report takes the rows in the order received" (
     }
   })
 }
+
+test "a warning names its message's own file and line, whenever that came" with scenarios {
+  with_three_statuses(() => {
+    write_timed_rows("new.csv", [
+      "2027-01-05T09:00,ann,Hello",
+      "2027-01-05T08:00,{Sent.working.row}",
+    ])
+    write_timed_rows("old.csv", [
+      "2027-01-04T09:00,{Sent.working.row}",
+      "2027-01-04T08:00,{Sent.damaged.row}",
+    ])
+    expect run_command("resend new.csv old.csv").stderr.lines() == [
+      "wellsurvey: new.csv: line 2: the message isn't part of a survey",
+      "wellsurvey: old.csv: line 3: the message is damaged",
+    ]
+  })
+}

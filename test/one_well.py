@@ -1,5 +1,8 @@
 #!/usr/bin/env python3
-"""Runs the built program, $PROGRAM, with --latest and --wide on 100,000 surveys that are all of one well."""
+"""Runs the built program, $PROGRAM, with --latest and --wide on 100,000 surveys that are all of one well.
+
+The inbox lists them in no order, so only their `received` times say which is the last correction.
+"""
 
 import collections
 import csv
@@ -7,6 +10,7 @@ import datetime
 import json
 import os
 import pathlib
+import random
 import subprocess
 import sys
 import time
@@ -26,12 +30,13 @@ pathlib.Path("editions/1.json").write_text(json.dumps(edition))
 
 with open("inbox.csv", "w", newline="") as file:
     inbox = csv.writer(file)
-    inbox.writerow(["sender", "text"])
-    for count in range(SURVEYS):
+    inbox.writerow(["received", "sender", "text"])
+    for count in random.Random(2027).sample(range(SURVEYS), SURVEYS):
+        received = datetime.datetime(2027, 1, 11) + datetime.timedelta(seconds=count)
         visited = str(datetime.date(2027, 1, 1 + count % DAYS))
         answers = dict(well=7, visited=visited, status="working", households=None, remarks=str(count))
         messages = wellpack.split(edition, wellpack.pack(edition, answers))
-        inbox.writerows((f"monitor{count % 199}", message) for message in messages)
+        inbox.writerows((received, f"monitor{count % 199}", message) for message in messages)
 
 
 def run(command):
