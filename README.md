@@ -72,11 +72,12 @@ A partial survey competes like any other, and if it's counted, its lost answers 
 ## What's proved
 These hold for any edition, any answers and any messages. The proofs have their own account of FORMAT.md, and don't borrow the code's. The numbers are those of the rules in NOTES.md.
 
-The proofs begin at a message's sender and text, and at an edition's parsed JSON. They end at a report's rows, before those are written as CSV, and at the flag that becomes the exit code. Each step below is proved by itself. That a command hands one step's result to the next is only tested.
+The proofs begin at a message's time, sender and text, and at an edition's parsed JSON. They end at a report's rows, before those are written as CSV, and at the flag that becomes the exit code. Each step below is proved by itself. That a command hands one step's result to the next is only tested.
 
 **Editions.** An edition that's accepted has the questions and codes that its JSON gives, and each `when` test passes on just the answers that the JSON says.
 
-**Messages and joining (3, 5, 6)**
+**Messages and joining (3, 5, 6, 13)**
+- The rows are put in order of their times, with none dropped or repeated. Those without a time come last, and ties stay as they were listed. So if the times all differ, the messages come out in the same order however they were listed. That the reports are then the same is only tested.
 - A message is taken as intact just when it's exactly what a phone writes for one part, with the right size and check. No other message's characters are joined. One that's damaged after its header still names its part.
 - Each part is joined to its own sender's survey, in its own place, whatever the order and the repeats, and whatever else arrives. A part is lacking just when no intact copy came, two intact copies differ, or the parts together don't give the survey's code.
 - `resend` has a row for each lacking part of each survey that a message named, and no others. The exception is a survey known only from damaged messages, if an intact one has the same sender, edition and code but another count of parts.
@@ -110,7 +111,7 @@ That a valid survey is decoded, and that nothing is guessed, rest on two things 
 `compare` checks, on every complete survey, that the repacked messages are the original ones, headers and all.
 
 ## What's only tested
-- Reading an inbox's CSV and an edition's JSON, and that a valid edition is accepted.
+- Reading an inbox's CSV, its times and an edition's JSON, and that a valid edition is accepted.
 - What's made of a message that's damaged in its header, or cut at the end of it. If no header is found, the part is still requested, as `missing`, unless nothing else of its survey came.
 - Writing the rows as CSV, every heading but the wide table's, the order of the rates, and that the surveys are in the order in which they were first heard of, which decides the one that stands as a correction.
 - Reading the options, and that each command passes them and its inboxes to the right report, its warnings and its exit code.

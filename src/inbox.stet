@@ -68,12 +68,50 @@ pub fn Row.why_set_aside(self) -> Text? {
 
 // Rows without a time tie, after all those with one.
 fn rank(row: Row) -> Int {
-  if row.received is some(moment) { moment.ms() } else { Int.max_value() }
+  if row.received is some(moment) { moment.micros() } else { Int.max_value() }
 }
 
+spec fn came_before(a: Moment?, b: Moment?) -> Bool {
+  moment = a else return false
+  if b is some(other) { moment < other } else { true }
+}
+
+spec fn is_taken_before(a: Row, b: Row) -> Bool { came_before(a.received, b.received) }
+
 pub fn in_order_received(take rows: List<Row>) -> List<Row> {
+  // No row is dropped or repeated, and those that tie stay as they were listed.
+  claim is_permutation(result, old rows)
+  claim result.sorted(is_taken_before) and keeps_ties(result, old rows, is_taken_before)
+
   rows.sort_by_int(rank)
   rows
+}
+
+// All that a row says, without where it's listed.
+spec data Contents { received: Moment?, sender: Text, text: Text }
+
+spec fn contents_of(row: Row) -> Contents {
+  Contents { received: row.received, sender: row.sender, text: row.text }
+}
+
+// If every row has a different time, the same messages are taken in the same order, however they're
+// listed and shared out among inboxes.
+pub proof fn only_the_times_decide(rows: List<Row>, relisted: List<Row>) {
+  require is_permutation(rows.map(contents_of), relisted.map(contents_of))
+  require rows.all_distinct(row => row.received)
+
+  claim in_order_received(rows).map(contents_of) == in_order_received(relisted).map(contents_of)
+
+  (a, b) = (in_order_received(rows), in_order_received(relisted))
+  permutation_map(a, rows, contents_of)
+  permutation_map(b, relisted, contents_of)
+  permutation_distinct(a, rows, row => row.received)
+  prove is_permutation(b.map(contents_of), a.map(contents_of))
+  permutation_sorted(
+    b.map(contents_of),
+    a.map(contents_of),
+    (x, y) => came_before(x.received, y.received),
+  )
 }
 
 spec fn is_from(delivery: Delivery, sender: Str, header: Header) -> Bool {
