@@ -827,3 +827,52 @@ test "a warning names its message's own file and line, whenever that came" with 
     ]
   })
 }
+
+// The tests below are of which questions `rates` pools.
+const pays = `{"name": "pays", "type": "choice", "options": ["no", "yes"]}`
+const rates_header = "question,editions,option,count,percent,answered,refused,skipped,lost"
+
+fn group_json(name: Str, questions: [Str]) -> Text {
+  "\{\"name\": \"{name}\", \"type\": \"group\", \"max\": 9, \"questions\": [{questions.join(", ")}]}"
+}
+
+test "rates don't add households to wells" with scenarios {
+  inbox = ["0700000001,WP1 VM38N0 1/1 3111 XBY", "0700000002,WP2 VXTRTT 1/1 0 U6K"]
+  with_short_editions(inbox, () => {
+    write_edition(1, [group_json("households", [pays])])
+    write_edition(2, [pays])
+    expect run_command("rates -e editions inbox.csv") == printed([
+      rates_header,
+      "households,1,,,,1,0,0,0",
+      "pays,1,no,0,0.0,3,0,0,0",
+      "pays,1,yes,3,100.0,3,0,0,0",
+      "pays,2,no,1,100.0,1,0,0,0",
+      "pays,2,yes,0,0.0,1,0,0,0",
+    ])
+  })
+}
+
+test "rates pool groups of the same name, whatever their tests, and no others" with scenarios {
+  inbox = [
+    "0700000001,WP4 9T13FB 1/1 2200 HRI",
+    "0700000001,WP3 NX65GL 1/1 201 Q92",
+    "0700000002,WP1 VM38N0 1/1 3111 XBY",
+  ]
+  with_short_editions(inbox, () => {
+    any_people = `{"name": "people", "type": "number", "min": 0, "max": 30}`
+    if_lived_in = pays.replace("}", `, "when": [{"question": "people", "at_least": 1}]}`)
+    write_edition(1, [group_json("households", [pays])])
+    write_edition(3, [group_json("shops", [pays])])
+    write_edition(4, [group_json("households", [any_people, if_lived_in[..]])])
+    expect run_command("rates -e editions inbox.csv") == printed([
+      rates_header,
+      "households,1 4,,,,2,0,0,0",
+      "pays,1 4,no,1,25.0,4,0,1,0",
+      "pays,1 4,yes,3,75.0,4,0,1,0",
+      "pays,3,no,1,50.0,2,0,0,0",
+      "pays,3,yes,1,50.0,2,0,0,0",
+      "shops,3,,,,1,0,0,0",
+      "people,4,,,,2,0,0,0",
+    ])
+  })
+}
