@@ -176,10 +176,32 @@ fn Summary.list(self) -> List<Topic> {
   all
 }
 
+// True if the edition has a question of this name in the group, or outside any if `group` is none.
+spec fn asks_in(edition: Edition, name: Text, group: Text?) -> Bool {
+  any section in edition.sections {
+    if group is some(group_name) {
+      section.question.name == group_name and any member in section.members { member.name == name }
+    } else {
+      section.question.name == name
+    }
+  }
+}
+
+spec fn Topic.is_always_in(self, group: Text?, surveys: [Survey]) -> Bool {
+  every survey in surveys {
+    if @editions.has(survey.edition.number) { asks_in(survey.edition, @name, group) }
+  }
+}
+
 pub fn summarize(surveys: [Survey]) -> List<Topic> {
   proved require share_editions(surveys)
 
   claim sum_up(result, surveys)
+
+  // No rate adds households to wells, or to shops: all its editions ask it in the same place.
+  claim every topic in result {
+    any group: Text? { topic.is_always_in(group, surveys) }
+  }
 
   var summary = topics_of(surveys)
   spec asked = summary.asked

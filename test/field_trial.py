@@ -35,11 +35,11 @@ def make_test(question):
     return {"question": question["name"], rng.choice(["at_least", "at_most"]): bound}
 
 
-def make_questions(prefix, count, outer, kinds):
+def make_questions(names, count, outer, kinds):
     questions = []
-    for number in range(count):
+    for _ in range(count):
         kind = rng.choice(kinds)
-        question = {"name": f"{prefix}{number}", "type": kind}
+        question = {"name": names.pop(), "type": kind}
         testable = [q for q in outer + questions if q["type"] in ("choice", "number", "group")]
         tested = rng.sample(testable, min(len(testable), rng.choice([0, 0, 1, 1, 2])))
         question["when"] = [make_test(earlier) for earlier in tested]
@@ -53,7 +53,7 @@ def make_questions(prefix, count, outer, kinds):
         elif kind == "group":
             question["max"] = rng.choice([1, 4, 36])
             inner_kinds = [inner for inner in kinds if inner != "group"]
-            question["questions"] = make_questions(f"{prefix}{number}_", 4, questions, inner_kinds)
+            question["questions"] = make_questions(names, 4, questions, inner_kinds)
         questions.append(question)
     return questions
 
@@ -130,7 +130,10 @@ editions = {}
 os.mkdir("editions")
 for number in range(1, 100):
     kinds = ["choice", "choice", "number", "date", "text", "group"]
-    editions[number] = {"edition": number, "questions": make_questions("q", 10, [], kinds)}
+
+    # The editions share their names, whatever each question's type or group.
+    names = [f"q{at}" for at in rng.sample(range(50), 50)]
+    editions[number] = {"edition": number, "questions": make_questions(names, 10, [], kinds)}
     pathlib.Path(f"editions/{number}.json").write_text(json.dumps(editions[number]))
 
 inbox, table, requests, compared = [], [], [], []
@@ -172,26 +175,28 @@ expect_rows("table", map(unmarked, run("table", "-e", "editions")), map(unmarked
 expect_rows("resend", run("resend"), requests)
 expect_rows("compare", run("compare", "-e", "editions"), compared)
 
-# Every edition names its questions q0 to q9, whatever their types.
-wide = collections.defaultdict(list)
-for *survey, _, entry, status, value in table:
+columns = dict.fromkeys(question["name"] for edition in editions.values() for question in edition["questions"])
+wide = collections.defaultdict(dict)
+for *survey, name, entry, status, value in table:
     if not entry:
-        wide[tuple(survey)].append(value if status == "answered" else status)
-wide_rows = [[*survey, *cells] for survey, cells in wide.items()]
+        wide[tuple(survey)][name] = value if status == "answered" else status
+wide_rows = [[*survey, *(cells.get(name, "") for name in columns)] for survey, cells in wide.items()]
 expect_rows("table --wide", map(unmarked, run("table", "--wide", "-e", "editions")), map(unmarked, wide_rows))
 
 pools = collections.defaultdict(list)
 for number, edition in editions.items():
     for section in edition["questions"]:
         for question in [section, *section.get("questions", [])]:
-            pools[question["name"], tuple(question.get("options", [""]))].append(str(number))
+            group = None if question is section else section["name"]
+            pools[question["name"], group, tuple(question.get("options", [""]))].append(str(number))
+assert any(group and len(numbers) > 1 for (_, group, _), numbers in pools.items())
 
 cells = collections.defaultdict(list)
 for _, _, number, name, _, status, value in table:
     cells[name, number].append((status, value))
 
 rates = []
-for (name, options), numbers in pools.items():
+for (name, _, options), numbers in pools.items():
     pooled = [cell for number in numbers for cell in cells[name, number]]
     totals = collections.Counter(status for status, _ in pooled)
     counts = [str(totals[status]) for status in ("answered", "refused", "skipped", "lost")]
