@@ -18,6 +18,7 @@
 11. Each survey that `table` shows with the same options has exactly one row in `table --wide`, with a cell for every column.
 12. Each cell of `table --wide` is about its own row's survey and its own column's question, whichever editions are mixed.
 13. If every row has a different `received` time, the order of the rows and of the inboxes changes no report.
+14. No rate mixes answers from inside a group with answers from outside it, or from a group of another name.
 
 ## Other rules
 - The editions and the messages are as FORMAT.md gives them.
@@ -35,7 +36,7 @@
 - In `table --wide`, a question that's named `sender`, `survey` or `edition` has a column of its own, so that heading appears twice.
 - A DATE is a real day written as YYYY-MM-DD. Any other, or `--from` after `--to`, gives exit code 2 and no output. If an option is given twice, only its last value is read.
 - A badly formed row of an inbox stops the command, since a stray quote can hide the rows after it. If the gateway doesn't quote its texts, anyone who texts it a comma can cause that.
-- Rates pool the editions in which a question has the same name and the same options in the same order. Others get rows of their own. A percent rounds a half up, and is blank if nobody answered.
+- Rates pool the editions in which a question has the same name and the same options in the same order, and is either outside any group in all of them, or in a group of the same name. Its `when` tests may differ. Others get rows of their own, which only the `editions` column tells apart. A percent rounds a half up, and is blank if nobody answered.
 - An edition is refused if it has an unknown field, a repeated name or option, or a test that no answer could pass. Only the files whose names end in .json, and don't begin with a dot, are read.
 - A cell that a spreadsheet could run as a formula is written with a `'` before it. The same goes for what follows a comma inside a cell, so `Dry,-no water` is written as `Dry,'-no water`. A program that reads a report sees the marks. Nothing else is marked, apart from the three answers that `table --wide` quotes, so a spreadsheet may take the sender +254700000001 or the code 1E5000 for a number.
 - Known limit: about one changed message in 46,656 passes its 3-digit check, and if a later part is missing, its changed answers are shown. `WP1 JC345C 1/2 1RZ…` can pass as `…17Z…`, which turns well 2304 into 1584. With `--latest`, that survey then competes for the wrong well.

@@ -32,10 +32,22 @@ pub fn Accepted.has(self, code: Code) -> Bool {
   }
 }
 
-pub data Question { name: Text, kind: Kind, largest_code: Code, when: List<Test> = [] }
+// `group` is the name of the group that it's in, if any.
+pub data Question {
+  name: Text,
+  kind: Kind,
+  largest_code: Code,
+  when: List<Test> = [],
+  group: Text? = none,
+}
 
 // A question outside any group. If it is a group, its `members` are asked for each entry.
 pub data Section { question: Question, members: List<Question> = [] }
+
+pub spec fn knows_its_groups(section: Section) -> Bool {
+  section.question.group is none
+    and every member in section.members { member.group == section.question.name }
+}
 
 // True if each of the question's tests names one of so many earlier sections or members.
 pub spec fn looks_back(question: Question, section_count: Int, member_count: Int) -> Bool {
@@ -85,9 +97,11 @@ pub type Edition {
 }
   claim is_walkable(@sections)
   claim have_distinct_names(questions_in(@sections))
+  claim @sections.all(knows_its_groups)
 
 pub fn Edition.new(number: Number, take sections: List<Section>, json: Str) -> Edition {
   proved require is_walkable(sections), have_distinct_names(questions_in(sections))
+  proved require sections.all(knows_its_groups)
 
   claim result.number == number and result.sections == sections and result.json == json
 

@@ -43,8 +43,8 @@ fn invalid(name: Str, problem: Str) -> Invalid { Invalid { message: "{name}: {pr
 
 const last_day_code = 36 * 36 * 36 - 1
 
-// The questions that a test may name.
-data Scope { sections: [Section], members: [Question] = [] }
+// The questions that a test may name, and the group that's being read, if any.
+data Scope { sections: [Section], members: [Question] = [], group: Text? = none }
 
 fn Scope.find(self, name: Str) -> (Source, Question)? {
   claim if result is some((source, question)) {
@@ -106,7 +106,7 @@ fn Scope.question(self, name: Str, tests: [FileTest], kind: Kind, largest_code: 
     result.name == name and result.kind == kind and result.largest_code == largest_code
   }
 
-  claim if succeeds { @means_tests(tests, result.when) }
+  claim if succeeds { @means_tests(tests, result.when) and result.group == @group }
 
   var when = List<Test>()
   for test in tests {
@@ -117,11 +117,11 @@ fn Scope.question(self, name: Str, tests: [FileTest], kind: Kind, largest_code: 
     when.push(Test { source, accepted })
   }
 
-  Question { name, kind, largest_code, when }
+  Question { name, kind, largest_code, when, group: @group }
 }
 
 fn Scope.read(self, written: FileQuestion) -> Question {
-  claim if succeeds { @means_question(written, result) }
+  claim if succeeds { @means_question(written, result) and result.group == @group }
   claim if succeeds { looks_back(result, @sections.size, @members.size) }
 
   match written {
@@ -143,14 +143,16 @@ fn Scope.read(self, written: FileQuestion) -> Question {
 fn read_members(group: FileGroup, sections: [Section]) -> List<Question> {
   claim if succeeds { means_members(group.questions, sections, result) }
   claim if succeeds {
-    every at, member in result { looks_back(member, sections.size, at) }
+    every at, member in result {
+      looks_back(member, sections.size, at) and member.group == group.name
+    }
   }
 
   if group.questions.is_empty() { fail invalid(group.name, "it has no questions") }
   var members = List<Question>()
   for written in group.questions {
     if written is :group(inner) { fail invalid(inner.name, "a group can't be inside a group") }
-    members.push(Scope { sections, members }.read(written))
+    members.push(Scope { sections, members, group: group.name }.read(written))
   }
 
   members
@@ -173,6 +175,7 @@ fn check_names(questions: [Question]) {
 fn read_section(written: FileQuestion, earlier: [Section]) -> Section {
   claim if succeeds { means_section(written, earlier, result) }
   claim if succeeds { edition.section_looks_back(result, earlier.size) }
+  claim if succeeds { edition.knows_its_groups(result) }
 
   question = Scope { sections: earlier }.read(written)
   members = if written is :group(group) { read_members(group, earlier) } else { [] }

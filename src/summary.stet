@@ -6,36 +6,45 @@ import ./edition { Edition, Question, list_questions, questions_in }
 import ./survey { Survey, cells_in, editions_in_use, share_editions }
 import ./tally { Tally }
 
-// One question, in all the editions that give it the same name and the same options. If they were
+// One question, in all the editions that give it the same name, group and options. If they were
 // pooled across different options, a new option's rate would count people who weren't offered it.
-pub data Topic { name: Text, options: List<Text>, editions: List<edition.Number>, tally: Tally }
+// Across different groups, it would add households to wells.
+pub data Topic {
+  name: Text,
+  group: Text?,
+  options: List<Text>,
+  editions: List<edition.Number>,
+  tally: Tally,
+}
 
-pub spec fn is_about(question: Question, name: Text, options: [Text]) -> Bool {
+pub spec fn is_about(question: Question, name: Text, group: Text?, options: [Text]) -> Bool {
   question.name == name
+    and question.group == group
     and if question.kind is :choice(names) { names == options } else { options.is_empty() }
 }
 
-spec fn answers_about(name: Text, options: [Text], cells: [Cell]) -> [Answer] {
-  cells.filter(cell => is_about(cell.question, name, options)).map(cell => cell.answer)
+spec fn answers_about(name: Text, group: Text?, options: [Text], cells: [Cell]) -> [Answer] {
+  cells.filter(cell => is_about(cell.question, name, group, options)).map(cell => cell.answer)
 }
 
 // Each of the topic's own answers is counted once, as what it is, and no other is.
 pub spec fn Topic.counts(self, cells: [Cell]) -> Bool {
-  @tally.chosen.size == @options.size and @tally.counts(answers_about(@name, @options, cells))
+  @tally.chosen.size == @options.size
+    and @tally.counts(answers_about(@name, @group, @options, cells))
 }
 
 // A question, and the number of an edition that has it.
 spec data Asked { number: edition.Number, question: Question }
 
 spec fn Topic.lists(self, asked: Asked) -> Bool {
-  is_about(asked.question, @name, @options) and @editions.has(asked.number)
+  is_about(asked.question, @name, @group, @options) and @editions.has(asked.number)
 }
 
 spec fn Topic.is_asked_in(self, surveys: [Survey]) -> Bool {
   not @editions.is_empty() and every number in @editions {
     any survey in surveys {
       survey.edition.number == number and any question in questions_in(survey.edition.sections) {
-        is_about(question, @name, @options)
+        is_about(question, @name, @group, @options)
       }
     }
   }
@@ -44,7 +53,7 @@ spec fn Topic.is_asked_in(self, surveys: [Survey]) -> Bool {
 // Each question of each survey has one topic, which lists its edition. A topic lists no other
 // editions, and counts just its own answers.
 pub spec fn sum_up(topics: [Topic], surveys: [Survey]) -> Bool {
-  topics.all_distinct(topic => (topic.name, topic.options))
+  topics.all_distinct(topic => (topic.name, topic.group, topic.options))
     and every survey in surveys {
       every question in questions_in(survey.edition.sections) {
         any topic in topics {
@@ -70,11 +79,18 @@ type Summary {
 
 fn add_question(edit topics: List<Topic>, question: Question, number: edition.Number) {
   options: List<Text> = if question.kind is :choice(names) { names } else { [] }
-  if edit topics.first_where(topic => topic.options == options) is some(topic) {
+  if edit topics.first_where(topic => topic.group == question.group and topic.options == options)
+      is some(topic) {
     topic.editions.push(number)
   } else {
     tally = Tally(options.size)
-    topics.push(Topic { name: question.name, options, editions: [number], tally })
+    topics.push(Topic {
+      name: question.name,
+      group: question.group,
+      options,
+      editions: [number],
+      tally,
+    })
   }
 }
 
@@ -100,8 +116,8 @@ fn Summary.count(edit self, cell: Cell, number: edition.Number) {
   edit named = @topics.get(cell.question.name) else panic("each question has a topic")
   edit topic =
     named.first_where(each => each.editions.has(number)) else panic("each of its editions has one")
-  prove is_about(cell.question, topic.name, topic.options)
-  spec answers = answers_about(topic.name, topic.options, @counted)
+  prove is_about(cell.question, topic.name, topic.group, topic.options)
+  spec answers = answers_about(topic.name, topic.group, topic.options, @counted)
   prove topic.tally.counts(answers)
   topic.tally.add(cell.answer)
   prove topic.tally.counts(answers + [cell.answer])
@@ -154,7 +170,7 @@ fn Summary.count_survey(edit self, survey: Survey) {
 }
 
 fn Summary.list(self) -> List<Topic> {
-  claim result.all_distinct(topic => (topic.name, topic.options))
+  claim result.all_distinct(topic => (topic.name, topic.group, topic.options))
   claim every topic in result { topic.lists_only(@asked) and topic.counts(@counted) }
   claim every asked in @asked {
     any topic in result { topic.lists(asked) }
@@ -187,12 +203,6 @@ spec fn asks_in(edition: Edition, name: Text, group: Text?) -> Bool {
   }
 }
 
-spec fn Topic.is_always_in(self, group: Text?, surveys: [Survey]) -> Bool {
-  every survey in surveys {
-    if @editions.has(survey.edition.number) { asks_in(survey.edition, @name, group) }
-  }
-}
-
 pub fn summarize(surveys: [Survey]) -> List<Topic> {
   proved require share_editions(surveys)
 
@@ -200,7 +210,11 @@ pub fn summarize(surveys: [Survey]) -> List<Topic> {
 
   // No rate adds households to wells, or to shops: all its editions ask it in the same place.
   claim every topic in result {
-    any group: Text? { topic.is_always_in(group, surveys) }
+    every survey in surveys {
+      if topic.editions.has(survey.edition.number) {
+        asks_in(survey.edition, topic.name, topic.group)
+      }
+    }
   }
 
   var summary = topics_of(surveys)
@@ -209,6 +223,10 @@ pub fn summarize(surveys: [Survey]) -> List<Topic> {
     invariant summary.counted == surveys[..at].flat_map(cells_in) and summary.asked == asked
 
     summary.count_survey(survey)
+  }
+
+  prove every survey in surveys { asks_each_in_its_group(survey.edition) } by {
+    questions_are_in_their_groups(survey.edition)
   }
 
   summary.list()

@@ -4,13 +4,13 @@ part of summary
 spec fn Topic.lists_only(self, all: [Asked]) -> Bool {
   not @editions.is_empty() and every number in @editions {
     any asked in all {
-      asked.number == number and is_about(asked.question, @name, @options)
+      asked.number == number and is_about(asked.question, @name, @group, @options)
     }
   }
 }
 
 spec fn are_topics_named(name: Text, named: [Topic], all: [Asked], cells: [Cell]) -> Bool {
-  named.all_distinct(topic => topic.options) and every topic in named {
+  named.all_distinct(topic => (topic.group, topic.options)) and every topic in named {
     topic.name == name and topic.lists_only(all) and topic.counts(cells)
   }
 }
@@ -28,10 +28,20 @@ spec fn has_questions_of(edition: Edition, all: [Asked]) -> Bool {
 
 proof fn one_more_cell(cells: [Cell], cell: Cell) {
   claim every name: Text {
-    every options: List<Text> {
-      answers_about(name, options, cells + [cell])
-        == answers_about(name, options, cells)
-          + if is_about(cell.question, name, options) { [cell.answer] } else { [] }
+    every group: Text? {
+      every options: List<Text> {
+        answers_about(name, group, options, cells + [cell])
+          == answers_about(name, group, options, cells)
+            + if is_about(cell.question, name, group, options) { [cell.answer] } else { [] }
+      }
     }
   }
 }
+
+spec fn asks_each_in_its_group(edition: Edition) -> Bool {
+  every question in questions_in(edition.sections) {
+    asks_in(edition, question.name, question.group)
+  }
+}
+
+proof fn questions_are_in_their_groups(edition: Edition) { claim asks_each_in_its_group(edition) }
