@@ -876,3 +876,38 @@ test "rates pool groups of the same name, whatever their tests, and no others" w
     ])
   })
 }
+
+// The tests below are of the warnings about conflicts.
+fn conflict_warning(file: Str, line: Int, part: Int, code: Str) -> Text {
+  "wellsurvey: {file}: line {line}: part {part} of survey {code} is in conflict\n"
+}
+
+test "each message in a conflict is named" with scenarios {
+  with_three_statuses(() => {
+    write_rows("inbox.csv", [
+      "0700000001,WP1 D7BRV5 1/1 061Z40 J3G",
+      "0700000002,WP1 SA9JP3 1/1 071Z41 SAC",
+      "0700000001,WP1 D7BRV5 1/1 061Z42 KXS",
+    ])
+    expect run_command("table -e editions --wide inbox.csv") == CommandResult {
+      ..printed([
+        "sender,survey,edition,well,visited,status",
+        "0700000001,D7BRV5,1,lost,lost,lost",
+        "0700000002,SA9JP3,1,8,2027-01-04,partial",
+      ]),
+      stderr: conflict_warning("inbox.csv", 2, 1, "D7BRV5")
+        + conflict_warning("inbox.csv", 4, 1, "D7BRV5"),
+    }
+  })
+}
+
+test "a part that doesn't give its survey's code is named too" with scenarios {
+  with_three_statuses(() => {
+    write_rows("first.csv", ["0700000002,WP1 SA9JP3 1/1 071Z41 SAC"])
+    write_rows("second.csv", ["0700000001,WP1 D7BRV5 1/1 061Z42 KXS"])
+    expect run_command("resend first.csv second.csv") == CommandResult {
+      ..printed(["sender,survey,edition,part,parts,reason", "0700000001,D7BRV5,1,1,1,conflict"]),
+      stderr: conflict_warning("second.csv", 2, 1, "D7BRV5"),
+    }
+  })
+}
