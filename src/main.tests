@@ -1,6 +1,8 @@
 // These tests run the real main on a simulated machine, mostly on the inbox in example/.
+import crc
 import csv
 import server/scenarios { CommandResult, run_command, start_command, write_file }
+import ./base36
 import ./message
 import ./old_unpacker { OldUnpacker }
 import ./samples
@@ -908,6 +910,65 @@ test "a part that doesn't give its survey's code is named too" with scenarios {
     expect run_command("resend first.csv second.csv") == CommandResult {
       ..printed(["sender,survey,edition,part,parts,reason", "0700000001,D7BRV5,1,1,1,conflict"]),
       stderr: conflict_warning("second.csv", 2, 1, "D7BRV5"),
+    }
+  })
+}
+
+// A copy of one part of a two-part survey. One that's changed still passes its check.
+type Fate = as_sent | changed | cut
+type PartOfTwo = Int where 1 <= it <= 2
+data PartCopy { is_from_ann: Bool, part: PartOfTwo, fate: Fate }
+
+const two_parts = "010001005K" + "a".repeat(200)
+
+fn PartCopy.row(self) -> Text {
+  sent = message.split(1, two_parts)[@part - 1].utf8_lossy()
+  (body, _) = sent.cut_last(' ')
+  other = body.replace("a", "b")
+  text: Text = match @fate {
+    :as_sent => sent
+    :changed => "{other} {base36.format(crc.crc32(0, other), 3).utf8_lossy()}"
+    :cut => body
+  }
+
+  "{if @is_from_ann { "ann" } else { "bob" }},{text}"
+}
+
+fn PartCopy.is_in_conflict(self, all: [PartCopy]) -> Bool {
+  intact = all.filter(each => each.is_from_ann == @is_from_ann and each.fate is not :cut)
+  versions =
+    [1, 2].map(part => Set.of(intact.filter(each => each.part == part).map(each => each.fate)).size)
+  versions[@part - 1] == 2 or (versions == [1, 1] and intact.any(each => each.fate is :changed))
+}
+
+test "each row whose part is set aside is named once, and no other row is" (
+  first: List<(Stamp, PartCopy)>,
+  second: List<(Stamp, PartCopy)>,
+) with scenarios {
+  with_tool(() => {
+    all = (first + second).map(row => row.1)
+    var expected = ""
+    for (name, rows) in [("first.csv", first), ("second.csv", second)] {
+      lines = rows.map(((stamp, sent)) => "{stamp.cell},{sent.row()}")
+      write_timed_rows(name, lines.map(line => line[..]))
+      for at, (_, sent) in rows {
+        if sent.fate is :cut {
+          expected.add("wellsurvey: {name}: line {at + 2}: the message is damaged\n")
+        } else if sent.is_in_conflict(all) {
+          expected.add(conflict_warning(name, at + 2, sent.part, message.survey_code(two_parts)))
+        }
+      }
+    }
+
+    for command in [
+      "table -e editions",
+      "rates -e editions",
+      "visits -e editions",
+      "compare -e editions",
+      "resend",
+    ] {
+      result = run_command("{command} first.csv second.csv")
+      expect result.exit_code == 0 and result.stderr.lines().sorted() == expected.lines().sorted()
     }
   })
 }
