@@ -29,6 +29,7 @@
 - A message that fails its check gives no answers, and a good copy replaces it whenever that arrives. But if the damage changed its edition or survey code, it can't be told from another survey's, so it's requested until someone removes it from the inbox.
 - A survey known only from damaged messages is in `resend` alone. One of which nothing arrived can't be listed.
 - If two copies of a part pass their checks and differ, that part is in conflict. If all the parts arrive but don't give the survey's code, they all are. A conflict counts as a gap, and lasts until someone removes the wrong message from the inbox.
+- Warnings of damaged and unrelated messages come as each inbox lists them. Those of conflicts follow, in the order received, whatever the options. A damaged copy of a part in conflict is only called damaged.
 - After a gap, a question that the earlier answers rule out is still skipped. An answer that the gap cuts in two is lost whole.
 - A group whose size is refused, skipped or lost has no entries, so its questions add no rows and no counts.
 - A survey that doesn't fit its edition, or whose edition has no file, is left out of `table`, `rates` and `visits` whole. It has its warning and exit code 1 whatever the options, and it displaces no other survey.

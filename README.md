@@ -27,7 +27,7 @@ Every command takes the rows of all its inboxes in order of the column `received
 
 A status is `answered`, `refused` (asked, but not answered), `skipped` (the questionnaire didn't ask) or `lost` (a missing part has the answer, or decides whether it was asked).
 
-The exit code is 0 even if parts are missing. It's 1 if a survey had to be left out or didn't pass the comparison, 2 if the arguments, an inbox or an edition can't be read, and 3 if the output was lost. Standard error names each message and survey that was set aside.
+The exit code is 0 even if parts are missing. It's 1 if a survey had to be left out or didn't pass the comparison, 2 if the arguments, an inbox or an edition can't be read, and 3 if the output was lost. Standard error names each message and survey that was set aside. For a part in conflict, it gives the file and line of every intact copy, so that you can remove the wrong one.
 
 To pack a survey as a monitor's phone does:
 
@@ -80,6 +80,7 @@ The proofs begin at a message's time, sender and text, and at an edition's parse
 - The rows are put in order of their times, with none dropped or repeated. Those without a time come last, and ties stay as they were listed. So if the times all differ, the messages come out in the same order however they were listed. That the reports are then the same is only tested.
 - A message is taken as intact just when it's exactly what a phone writes for one part, with the right size and check. No other message's characters are joined. One that's damaged after its header still names its part.
 - Each part is joined to its own sender's survey, in its own place, whatever the order and the repeats, and whatever else arrives. A part is lacking just when no intact copy came, two intact copies differ, or the parts together don't give the survey's code.
+- An intact message's part is in its survey, or else is in conflict. A row is picked out as a conflict just when it holds an intact copy of such a part. That each command then warns of it is only tested.
 - `resend` has a row for each lacking part of each survey that a message named, and no others. The exception is a survey known only from damaged messages, if an intact one has the same sender, edition and code but another count of parts.
 
 **Decoding (1, 3, 4, 5)**

@@ -113,6 +113,40 @@ pub fn Bundle.requests(self) -> List<Request> {
   requests
 }
 
+spec fn is_conflict(slots: [Slot], number: Int) -> Bool {
+  1 <= number <= slots.size and slots[number - 1] is :empty(:conflict)
+}
+
+pub spec fn has_conflict(bundles: [Bundle], id: SurveyId, number: Int) -> Bool {
+  any bundle in bundles { bundle.id == id and is_conflict(bundle.slots, number) }
+}
+
+// A part, by its survey and its number.
+pub type PartId = (SurveyId, Int)
+
+pub fn parts_in_conflict(bundles: [Bundle]) -> Set<PartId> {
+  claim every part: PartId { result.has(part) == has_conflict(bundles, part.0, part.1) }
+
+  var parts = Set<PartId>()
+  for index, bundle in bundles {
+    invariant every part: PartId {
+      parts.has(part) == has_conflict(bundles[..index], part.0, part.1)
+    }
+
+    spec before = parts
+    for at, slot in bundle.slots {
+      invariant every part: PartId {
+        is_new = part.0 == bundle.id and is_conflict(bundle.slots[..at], part.1)
+        parts.has(part) == (before.has(part) or is_new)
+      }
+
+      if slot is :empty(:conflict) { parts.add((bundle.id, at + 1)) }
+    }
+  }
+
+  parts
+}
+
 // A message that named one part of a survey. `part` is none if the message was damaged.
 pub data Delivery { id: SurveyId, number: message.PartNumber, part: Part? }
   where number <= id.label.part_count
@@ -284,6 +318,29 @@ pub proof fn a_part_came_or_is_requested(bundle: Bundle, deliveries: [Delivery],
     }
     :empty(gap) => bundle.requests().has(Request { part: number, gap })
   }
+}
+
+// No intact message is dropped in silence. Its part is in its survey, or else is in conflict.
+pub proof fn a_part_is_used_or_in_conflict(
+  bundles: [Bundle],
+  deliveries: [Delivery],
+  delivery: Delivery,
+) {
+  require are_joined(bundles, deliveries), deliveries.has(delivery)
+
+  claim if delivery.part is some(part) {
+    has_conflict(bundles, delivery.id, delivery.number) or any bundle in bundles {
+      bundle.id == delivery.id and bundle.slots[delivery.number - 1] == :received(part)
+    }
+  }
+
+  part = delivery.part else return
+  slot = slots_for(deliveries, delivery.id)[delivery.number - 1]
+  prove slot == :received(part) or slot is :empty(:conflict)
+  bundle = bundles.first_where(each => stands_for(each, delivery.id, deliveries)) else return
+  prove bundle.id == delivery.id
+  prove bundle.slots[delivery.number - 1] == :received(part)
+    or is_conflict(bundle.slots, delivery.number)
 }
 
 // True if the intact messages with this id are all ones that a phone wrote for these characters.

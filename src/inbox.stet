@@ -1,7 +1,7 @@
 // Reads the CSV that the text message gateway exports.
 import csv
 import time { Date, TimeOfDay }
-import ./bundle { Bundle, Delivery, Joiner, Part }
+import ./bundle { Bundle, Delivery, Joiner, Part, PartId, SurveyId }
 import ./message { Header, Message }
 
 pub data Invalid { message: Text }
@@ -64,6 +64,18 @@ pub fn Row.why_set_aside(self) -> Text? {
     :damaged(_) => "the message is damaged"
     :unrelated => "the message isn't part of a survey"
   }
+}
+
+// Says which part in conflict the row holds an intact copy of, if it does.
+pub fn Row.conflict(self, in_conflict: Set<PartId>) -> Text? {
+  claim (result is not none)
+    == (message.parse(@text) is :intact(header, _)
+      and in_conflict.has((SurveyId { sender: @sender, label: header.label }, header.part)))
+
+  :intact(header, _) = @message else return none
+  id = SurveyId { sender: @sender, label: header.label }
+  if not in_conflict.has((id, header.part)) { return none }
+  "part {header.part} of survey {header.label.code} is in conflict"
 }
 
 // Rows without a time tie, after all those with one.

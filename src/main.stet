@@ -1,7 +1,7 @@
 import cli
 import io
 import system
-import ./bundle { Bundle, Joiner, SurveyId, are_all_received, has_any_intact }
+import ./bundle { Bundle, Joiner, SurveyId, are_all_received, has_any_intact, parts_in_conflict }
 import ./compare { Comparison, compare }
 import ./edition { Edition }
 import ./edition_file
@@ -42,6 +42,8 @@ data BadInput { message: Text }
 
 fn warn(message: Str) { Log.line("wellsurvey: {system.unquoted_line(message)}") }
 
+fn warn_of_row(row: inbox.Row, reason: Str) { warn("{row.file}: line {row.line}: {reason}") }
+
 fn warn_left_out(id: SurveyId, reason: Str) {
   warn("survey {id.label.code} from {id.sender}, edition {id.label.edition}, is left out: {reason}")
 }
@@ -60,14 +62,21 @@ fn read_inbox(file: cli.File) -> List<inbox.Row> {
   }
 
   for row in rows {
-    if row.why_set_aside() is some(reason) { warn("{row.file}: line {row.line}: {reason}") }
+    if row.why_set_aside() is some(reason) { warn_of_row(row, reason) }
   }
 
   rows
 }
 
 fn read_inboxes(files: [cli.File]) -> List<Bundle> {
-  inbox.join(inbox.in_order_received(files.flat_map(read_inbox)))
+  rows = inbox.in_order_received(files.flat_map(read_inbox))
+  bundles = inbox.join(rows)
+  in_conflict = parts_in_conflict(bundles)
+  for row in rows {
+    if row.conflict(in_conflict) is some(reason) { warn_of_row(row, reason) }
+  }
+
+  bundles
 }
 
 fn read_editions(folder: cli.File) -> List<Edition> {
