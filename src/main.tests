@@ -972,3 +972,20 @@ test "each row whose part is set aside is named once, and no other row is" (
     }
   })
 }
+
+// The tests below are of inboxes that aren't UTF-8.
+test "two senders in Latin-1 stop the command, and don't become one" with scenarios {
+  with_three_statuses(() => {
+    sent = ",WP1 D7BRV5 1/1 061Z40 J3G\n"
+    write_file("inbox.csv", concat(["sender,text\nRen", [0xe9], sent, "Ren", [0xe8], sent]))
+    command = each(
+      "table -e editions",
+      "rates -e editions",
+      "visits -e editions",
+      "compare -e editions",
+      "resend",
+    )
+    expect run_command("{command} inbox.csv")
+      == refusal("inbox.csv: line 2: the sender isn't valid UTF-8")
+  })
+}
