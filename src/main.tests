@@ -989,3 +989,61 @@ test "two senders in Latin-1 stop the command, and don't become one" with scenar
       == refusal("inbox.csv: line 2: the sender isn't valid UTF-8")
   })
 }
+
+// Bytes that a cell may have. A real U+FFFD is valid, though it's what stray bytes are shown as.
+table Piece        | bytes: List<u8> {
+  letter           | [0x61]
+  line_break       | [0x0a]
+  accent           | [0xc3, 0xa9]
+  real_replacement | [0xef, 0xbf, 0xbd]
+  latin_1          | [0xe9]
+  first_byte       | [0xef]
+  last_byte        | [0xbd]
+}
+
+table Said | start: Str           | names_a_survey: Bool {
+  survey   | "WP1 D7BRV5 1/2 061" | true
+  chat     | "Hello"              | false
+}
+
+data OddRow { note: List<Piece>, sender: List<Piece>, said: Said, text_end: List<Piece> }
+
+fn quoted_cell(start: Str, pieces: [Piece]) -> List<u8> {
+  concat(["\"", start, pieces.flat_map(piece => piece.bytes), "\""])
+}
+
+test "a survey's sender is kept byte for byte, or else the command stops at its row" (
+  has_byte_order_mark: Bool,
+  rows: List<OddRow>,
+) with scenarios {
+  with_tool(() => {
+    mark = if has_byte_order_mark { "\u{feff}" } else { "" }
+    var inbox = concat([mark, "\"caf", [0xe9], "\",sender,text\n"])
+    var senders = Set<List<u8>>(), first_garbled: Int? = none
+    for row in rows {
+      sender = concat(["R", row.sender.flat_map(piece => piece.bytes)])
+      if row.said.names_a_survey {
+        senders.add(copy sender.trim())
+        if sender.utf8() is none and first_garbled is none {
+          first_garbled = 1 + inbox.count(byte => byte == '\n')
+        }
+      }
+
+      cells = [
+        quoted_cell("", row.note),
+        quoted_cell("R", row.sender),
+        quoted_cell(row.said.start, row.text_end),
+      ]
+      inbox.extend(concat([cells[0], ",", cells[1], ",", cells[2], "\n"]))
+    }
+
+    write_file("odd.csv", inbox)
+    result = run_command("resend odd.csv")
+    if first_garbled is some(line) {
+      expect result == refusal("odd.csv: line {line}: the sender isn't valid UTF-8")
+    } else {
+      expect result.exit_code == 0
+      expect Set.of(csv.rows(result.stdout, ',')[1..].map(row => copy row[0].bytes)) == senders
+    }
+  })
+}
