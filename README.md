@@ -12,7 +12,7 @@ Build it with `stet build`, which needs Python 3.11 and a C compiler. Keep tmp/m
     tmp/main compare -e editions example/inbox.csv
     tmp/main resend example/inbox.csv
 
-An inbox is a CSV file with the columns `sender` and `text`. Name several to join parts that came on different days. `-e` is a folder with a JSON file for each edition.
+An inbox is a CSV file in UTF-8, with the columns `sender` and `text`. If a row's text names a survey, even in a damaged message, and its sender isn't valid UTF-8, the command stops with exit code 2, and gives the file and line. Stray bytes anywhere else don't stop it. Name several inboxes to join parts that came on different days. `-e` is a folder with a JSON file for each edition.
 
 Every command takes the rows of all its inboxes in order of the column `received`, and a survey is first heard of at the first row that names it, even in a damaged message. A time is a real day and time, written like `2027-01-04T09:12`, with `T` or a space, and with or without seconds. Spaces around it are dropped. Rows with equal times stay as they're listed, with the inboxes in the order in which you name them.
 
@@ -112,7 +112,8 @@ That a valid survey is decoded, and that nothing is guessed, rest on two things 
 `compare` checks, on every complete survey, that the repacked messages are the original ones, headers and all.
 
 ## What's only tested
-- Reading an inbox's CSV, its times and an edition's JSON, and that a valid edition is accepted.
+- Reading an inbox's CSV and its times, and refusing a sender that isn't UTF-8.
+- Reading an edition's JSON, and that a valid edition is accepted.
 - What's made of a message that's damaged in its header, or cut at the end of it. If no header is found, the part is still requested, as `missing`, unless nothing else of its survey came.
 - Writing the rows as CSV, every heading but the wide table's, the order of the rates, and that the surveys are in the order in which they were first heard of, which decides the one that stands as a correction.
 - Reading the options, and that each command passes them and its inboxes to the right report, its warnings and its exit code.

@@ -24,7 +24,26 @@ pub fn read(file: Str, bytes: [u8]) -> List<Row> {
   // Anyone can text the gateway, so one message's stray bytes mustn't stop the rest from being
   // read.
   text = bytes.utf8_lossy()
-  read_rows(file, text) catch csv.ParseError(e) { fail Invalid { message: "{e}" } }
+  {
+    rows = read_rows(file, text)
+    if bytes.utf8() is none { check_senders(bytes, rows) }
+    rows
+  } catch csv.ParseError(e) {
+    fail Invalid { message: "{e}" }
+  }
+}
+
+// Stray bytes are all read as U+FFFD, so in a survey's sender they could make two monitors one.
+fn check_senders(bytes: [u8], rows: [Row]) {
+  // A sender may have a real U+FFFD. This reads the same rows without those, so that any that's
+  // left stands for stray bytes.
+  cells = csv.rows(bytes.replace("\u{fffd}", "?").utf8_lossy(), ',')
+  sender_column = cells[0].find("sender") else panic("the heading was read before")
+  for at, row in rows {
+    if row.message is not :unrelated and cells[at + 1][sender_column].contains("\u{fffd}") {
+      fail Invalid { message: "line {row.line}: the sender isn't valid UTF-8" }
+    }
+  }
 }
 
 fn column(reader: csv.Reader, name: Str) -> Size {

@@ -1047,3 +1047,17 @@ test "a survey's sender is kept byte for byte, or else the command stops at its 
     }
   })
 }
+
+test "only stray bytes in a survey's own sender stop the command" with scenarios {
+  with_three_statuses(() => {
+    sent = ",WP1 D7BRV5 1/1 061Z40 J3G\n"
+    inbox = concat(["\nsender,text\n\nRen", [0xe9], ",Hello\nRen\u{fffd}", sent, "\nRené", sent])
+    write_file("inbox.csv", inbox)
+    expect rows_of("table -e editions --wide inbox.csv")[1..]
+      == ["Ren\u{fffd},D7BRV5,1,7,2027-01-04,working", "René,D7BRV5,1,7,2027-01-04,working"]
+
+    write_file("inbox.csv", concat([inbox, "Ren", [0xe9], sent]))
+    expect run_command("resend inbox.csv")
+      == refusal("inbox.csv: line 8: the sender isn't valid UTF-8")
+  })
+}
