@@ -666,6 +666,28 @@ test "in the wide table, neither a text nor an option can pass for a status" wit
   })
 }
 
+test "nor can one that differs from a status in its case, spaces or quotes" with scenarios {
+  inbox = [
+    "0700000001,WP1 0PMBJV 1/1 104Lost Y6S",
+    "0700000001,WP1 JPYN7Z 1/1 205lost  XLD",
+    "0700000001,WP1 30ES0D 1/1 308 REFUSED G9Q",
+    "0700000001,WP1 SPPSG9 1/1 008Lost key AM8",
+    "0700000001,WP1 JCLCS1 1/1 *04lost PO3",
+  ]
+  with_short_editions(inbox, () => {
+    key = `{"name": "key", "type": "choice", "options": ["kept", "lost", "\"lost\"", "Skipped"]}`
+    write_edition(1, [key, remarks])
+    expect run_command("table -e editions --wide inbox.csv") == printed([
+      "sender,survey,edition,key,remarks",
+      `0700000001,0PMBJV,1,"""lost""","""Lost"""`,
+      `0700000001,JPYN7Z,1,"""""lost""""","""lost """`,
+      `0700000001,30ES0D,1,"""Skipped""",""" REFUSED"""`,
+      "0700000001,SPPSG9,1,kept,Lost key",
+      `0700000001,JCLCS1,1,refused,"""lost"""`,
+    ])
+  })
+}
+
 test "any other text is as the long table gives it, and can't run as a formula" with scenarios {
   with_short_editions([], () => {
     write_edition(1, [village])
