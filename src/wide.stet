@@ -1,6 +1,6 @@
 // The table with a row for each survey, and a column for each question outside any group.
 import ./answers { Answer }
-import ./edition { Edition, Question, in_words, sections_have_distinct_names }
+import ./edition { Edition, Question, Value, in_words, sections_have_distinct_names }
 import ./sheet { Row, Sheet, row_about }
 import ./survey { Survey, editions_in_use, share_editions }
 
@@ -44,6 +44,12 @@ spec fn cell_words(question: Question, answer: Answer) -> [u8] {
   }
 }
 
+// True if a reader, or a spreadsheet's filter, would take the cell for a status.
+spec fn passes_for_status(cell: [u8]) -> Bool {
+  seen = cell.trim_chars(ascii_set(" ")).lower_ascii()
+  seen == "refused" or seen == "skipped" or seen == "lost"
+}
+
 // There's no status column here, so an answer that's one of the statuses' words is put in double
 // quotes, which no text that a monitor types can have.
 fn cell_of(question: Question, answer: Answer) -> Text {
@@ -53,6 +59,7 @@ fn cell_of(question: Question, answer: Answer) -> Text {
   claim (result == "refused") == (answer is :refused)
   claim (result == "skipped") == (answer is :skipped)
   claim (result == "lost") == (answer is :lost)
+  claim if answer is :answered(_) { not passes_for_status(result) }
 
   match answer {
     :answered(value) => {
@@ -63,6 +70,13 @@ fn cell_of(question: Question, answer: Answer) -> Text {
     :skipped => "skipped"
     :lost => "lost"
   }
+}
+
+// The marks never make one answer look like another.
+pub proof fn different_answers_look_different(question: Question, a: Value, b: Value) {
+  require in_words(question, a) != in_words(question, b)
+
+  claim cell_of(question, :answered(a)) != cell_of(question, :answered(b))
 }
 
 // The survey's own answer to its own question of this name, or a blank if it has no such question
