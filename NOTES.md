@@ -1,8 +1,7 @@
 # Notes
 
 ## Open questions
-- How should `table --wide` show an answer that is itself the word `refused`, `skipped` or `lost`? A monitor can type one as a text, and an edition can have one as an option. The ticket would print it bare, where it would pass for a status, against rule 1. So for now just those three answers are put in double quotes, and the spreadsheet shows `"lost"`. Another mark would do as well.
-- Should `Lost` or `LOST` get the quotes too? For now they're printed as typed, as the ticket says, since a status is always in lower case. But a spreadsheet's filter may ignore case, and list them with `lost`.
+None.
 
 ## Rules that must always hold
 1. A question that was skipped, one that was refused and one whose answer was lost are never shown or counted as each other, or as an answer.
@@ -19,6 +18,7 @@
 12. Each cell of `table --wide` is about its own row's survey and its own column's question, whichever editions are mixed.
 13. If every row has a different `received` time, the order of the rows and of the inboxes changes no report.
 14. No rate mixes answers from inside a group with answers from outside it, or from a group of another name.
+15. In `table --wide`, no answer passes for a status, whatever its case or the spaces around it.
 
 ## Other rules
 - The editions and the messages are as FORMAT.md gives them.
@@ -35,11 +35,12 @@
 - A survey that doesn't fit its edition, or whose edition has no file, is left out of `table`, `rates` and `visits` whole. It has its warning and exit code 1 whatever the options, and it displaces no other survey.
 - A partial survey's answers count in the rates, so a rate near the end of the questionnaire may rest on fewer surveys. Its `lost` column says how many fewer. For a question in a group, see the group's own `lost` too.
 - In `table --wide`, a question that's named `sender`, `survey` or `edition` has a column of its own, so that heading appears twice.
+- The spaces that `table --wide` ignores around an answer are plain ones. An option that's `lost` with a tab or a no-break space beside it stays bare. A text can't have those.
 - A DATE is a real day written as YYYY-MM-DD. Any other, or `--from` after `--to`, gives exit code 2 and no output. If an option is given twice, only its last value is read.
 - A badly formed row of an inbox stops the command, since a stray quote can hide the rows after it. If the gateway doesn't quote its texts, anyone who texts it a comma can cause that.
 - Rates pool the editions in which a question has the same name and the same options in the same order, and is either outside any group in all of them, or in a group of the same name. Its `when` tests may differ. Others get rows of their own, which only the `editions` column tells apart. A percent rounds a half up, and is blank if nobody answered.
 - An edition is refused if it has an unknown field, a repeated name or option, or a test that no answer could pass. Only the files whose names end in .json, and don't begin with a dot, are read.
-- A cell that a spreadsheet could run as a formula is written with a `'` before it. The same goes for what follows a comma inside a cell, so `Dry,-no water` is written as `Dry,'-no water`. A program that reads a report sees the marks. Nothing else is marked, apart from the three answers that `table --wide` quotes, so a spreadsheet may take the sender +254700000001 or the code 1E5000 for a number.
+- A cell that a spreadsheet could run as a formula is written with a `'` before it. The same goes for what follows a comma inside a cell, so `Dry,-no water` is written as `Dry,'-no water`. A program that reads a report sees the marks. Nothing else is marked, apart from the answers that `table --wide` quotes, so a spreadsheet may take the sender +254700000001 or the code 1E5000 for a number.
 - Known limit: about one changed message in 46,656 passes its 3-digit check, and if a later part is missing, its changed answers are shown. `WP1 JC345C 1/2 1RZ…` can pass as `…17Z…`, which turns well 2304 into 1584. With `--latest`, that survey then competes for the wrong well.
 - Known limit: one monitor's two surveys can have the same code, edition and count of parts, as `WP1 YN1NEV 1/1 E6X1UK013000 2DD` and `WP1 YN1NEV 1/1 0IU1YF010000 2DD` do. They're one survey in conflict, so all their answers are lost, and sending them again doesn't help. Each can be read from an inbox without the other. With 200 monitors who send 200 surveys each, the chance is at most about 1 in 500.
 - Known limit: a message that's cut inside its header, as `WP1 BS9AF9 1/` is, names no part and gets only a warning. If nothing else of its survey came, that survey is in no report.

@@ -45,7 +45,7 @@ After the first three columns comes one for each question outside any group. The
 
 A cell has the answer as `table` gives it, or else `refused`, `skipped` or `lost`. It's blank if the answer is an empty text, or if the survey's edition has no such question outside a group.
 
-**An answer that is itself one of those three words is shown in double quotes,** whether it's a text or an option. So `"lost"` is what the monitor answered, and `lost` means that a part is missing.
+**An answer that looks like one of those three words is shown in double quotes,** whether it's a text or an option. That ignores the case of ASCII letters, and any spaces and double quotes at its ends. The answer inside the added pair is as it was typed. So `"lost"`, `"Lost "` and `""lost""` are what the monitor answered, and `lost` means that a part is missing. `Lost key` stays bare.
 
 ## Counting wells, or one period
 `table`, `rates` and `visits` take `--from DATE`, `--to DATE` and `--latest`, in any combination. A DATE is written as YYYY-MM-DD, and a period includes both its ends. `table` and `rates` report on the counted surveys alone, and `visits` shows the choice.
@@ -101,9 +101,9 @@ That a valid survey is decoded, and that nothing is guessed, rest on two things 
 - **With `--latest`, a well that has a dated survey in the period counts exactly once,** by a survey of its latest date there. Only decoded surveys that show their well and date compete. So if the newest one lacks its first part, or is left out, an older visit is counted.
 - The surveys that are picked out for `table` and `rates` are just the counted ones, whole and in order. That the commands then print what they would if no others had arrived is only tested.
 
-**Reports (1, 2, 7, 10, 11, 12, 14)**
+**Reports (1, 2, 7, 10, 11, 12, 14, 15)**
 - `table` has one row for each answer, with its own survey, question, entry, status and value.
-- `table --wide` has the heading given above, and one row for each survey, in order, with a cell for every column. Each cell is about its own row's survey and its own column's question, as given above. It's exactly `refused`, `skipped` or `lost` just when that's its status.
+- `table --wide` has the heading given above, and one row for each survey, in order, with a cell for every column. Each cell is about its own row's survey and its own column's question, as given above. It's exactly `refused`, `skipped` or `lost` just when that's its status. No answer's cell is one of those words in another case or with spaces around it, and two answers that `table` gives differently never get the same cell.
 - `rates` counts each answer, refusal, skip and loss once, as what it is, under its question's name, group and options. So the editions that it pools all ask the question outside any group, or all in groups of the same name. A rate is an option's share of the answers alone, to the nearest 0.1%.
 - `visits` has one row for each survey, with its own well, date and use, in the order given above. Its `complete` column says `yes` just when no part is lacking.
 - `compare` has a row for each complete survey whose edition is known, and gives the old unpacker that survey's own messages and edition. It says `same` only if the old unpacker returned just the answers and refusals that `table` shows, in order. It says that a survey repacks only if those answers give every one of its messages. The run is flagged unless every complete survey was compared, was the same and repacked.

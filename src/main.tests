@@ -691,10 +691,10 @@ test "nor can one that differs from a status in its case, spaces or quotes" with
 test "any other text is as the long table gives it, and can't run as a formula" with scenarios {
   with_short_editions([], () => {
     write_edition(1, [village])
-    write_inbox("inbox.csv", [(1, "4Lost"), (1, "8lost rod"), (1, "6Dry,-1"), (1, "7-SUM(A)")])
+    write_inbox("inbox.csv", [(1, "5Lost."), (1, "8lost rod"), (1, "6Dry,-1"), (1, "7-SUM(A)")])
     long = csv.rows(run_command("table -e editions inbox.csv").stdout, ',')
     expect wide_cells()[1..] == long[1..].map(row => copy row[6..])
-    expect wide_cells()[1..3] == [["Lost"], ["lost rod"]] and wide_cells()[4] == ["'-SUM(A)"]
+    expect wide_cells()[1..3] == [["Lost."], ["lost rod"]] and wide_cells()[4] == ["'-SUM(A)"]
   })
 }
 

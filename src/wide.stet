@@ -1,4 +1,6 @@
 // The table with a row for each survey, and a column for each question outside any group.
+part proofs/wide
+
 import ./answers { Answer }
 import ./edition { Edition, Question, Value, in_words, sections_have_distinct_names }
 import ./sheet { Row, Sheet, row_about }
@@ -31,12 +33,16 @@ fn columns_of(editions: [Edition]) -> Set<Text> {
   columns
 }
 
+spec fn needs_quotes(words: [u8]) -> Bool {
+  bare = words.trim_chars(ascii_set(" \"")).lower_ascii()
+  bare == "refused" or bare == "skipped" or bare == "lost"
+}
+
 spec fn cell_words(question: Question, answer: Answer) -> [u8] {
   match answer {
     :answered(value) => {
       words = in_words(question, value)
-      is_status = words == "refused" or words == "skipped" or words == "lost"
-      if is_status { ['"'] + words + ['"'] } else { words }
+      if needs_quotes(words) { ['"'] + words + ['"'] } else { words }
     }
     :refused => "refused"
     :skipped => "skipped"
@@ -50,8 +56,8 @@ spec fn passes_for_status(cell: [u8]) -> Bool {
   seen == "refused" or seen == "skipped" or seen == "lost"
 }
 
-// There's no status column here, so an answer that's one of the statuses' words is put in double
-// quotes, which no text that a monitor types can have.
+// There's no status column here, so an answer that looks like a status is put in double quotes. An
+// option may have quotes of its own, and then gets another pair, to keep it apart from one without.
 fn cell_of(question: Question, answer: Answer) -> Text {
   claim result == cell_words(question, answer)
 
@@ -64,7 +70,10 @@ fn cell_of(question: Question, answer: Answer) -> Text {
   match answer {
     :answered(value) => {
       words = question.describe(value)
-      if words is "refused" | "skipped" | "lost" { "\"{words}\"" } else { words }
+      proof a_lookalike_needs_quotes(words)
+      proof quotes_show(words)
+      bare = words.trim_chars(ascii_set(" \"")).lower_ascii()
+      if bare is "refused" | "skipped" | "lost" { "\"{words}\"" } else { words }
     }
     :refused => "refused"
     :skipped => "skipped"
@@ -72,11 +81,19 @@ fn cell_of(question: Question, answer: Answer) -> Text {
   }
 }
 
-// The marks never make one answer look like another.
-pub proof fn different_answers_look_different(question: Question, a: Value, b: Value) {
-  require in_words(question, a) != in_words(question, b)
+// The marks never make one answer look like another, even one to another edition's question.
+pub proof fn different_answers_look_different(
+  first: Question,
+  a: Value,
+  second: Question,
+  b: Value,
+) {
+  require in_words(first, a) != in_words(second, b)
 
-  claim cell_of(question, :answered(a)) != cell_of(question, :answered(b))
+  claim cell_words(first, :answered(a)) != cell_words(second, :answered(b))
+
+  quoted_needs_quotes_again(in_words(first, a))
+  quoted_needs_quotes_again(in_words(second, b))
 }
 
 // The survey's own answer to its own question of this name, or a blank if it has no such question

@@ -60,7 +60,8 @@ def make_answer(question):
         case "date":
             return rng.choice(DAYS)
         case "text" if rng.random() < 0.1:
-            return rng.choice(STATUSES)
+            spell = rng.choice([str.lower, str.upper, str.title])
+            return rng.choice(["", "", " ", "a "]) + spell(rng.choice(STATUSES)) + rng.choice(["", "", "  ", "."])
         case "text":
             return "".join(rng.choices("abc", k=rng.choice([0, 3, 132, 300])))
         case "group":
@@ -140,7 +141,7 @@ def reshaped(table):
     surveys = collections.defaultdict(dict)
     for *survey, name, entry, state, value in table:
         if not entry:
-            words = f'"{value}"' if value in STATUSES else value
+            words = f'"{value}"' if value.strip(' "').lower() in STATUSES else value
             surveys[tuple(survey)][name] = words if state == "answered" else state
     by_edition = sorted(surveys, key=lambda survey: int(survey[2]))
     names = list(dict.fromkeys(name for survey in by_edition for name in surveys[survey]))
