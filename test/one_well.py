@@ -59,6 +59,22 @@ wide = csv.DictReader(subprocess.check_output(arguments, text=True, timeout=30).
 print(f"table --wide: {time.monotonic() - start:.1f} s")
 assert [row["remarks"] for row in wide] == [str(count) for count in range(SURVEYS)]
 
+# A second copy of each message, with other answers, puts every survey in conflict.
+with open("inbox.csv", newline="") as file, open("other.csv", "w", newline="") as other:
+    copies = csv.writer(other)
+    copies.writerow(["sender", "text"])
+    for row in csv.DictReader(file):
+        body = row["text"].rpartition(" ")[0] + "0"
+        copies.writerow([row["sender"], f"{body} {wellpack.checksum(body, 3)}"])
+
+start = time.monotonic()
+arguments = [os.environ["PROGRAM"], "resend", "inbox.csv", "other.csv"]
+done = subprocess.run(arguments, capture_output=True, text=True, check=True, timeout=30)
+print(f"resend: {time.monotonic() - start:.1f} s")
+named = [tuple(line.split(": ")[1:3]) for line in done.stderr.splitlines() if "conflict" in line]
+every_row = [(name, f"line {at + 2}") for name in ("inbox.csv", "other.csv") for at in range(SURVEYS)]
+assert sorted(named) == sorted(every_row)
+
 # Without their well, they're all unplaced, and the count is in plain digits.
 pathlib.Path("editions/1.json").write_text(json.dumps(edition).replace('"well"', '"site"'))
 arguments = [os.environ["PROGRAM"], "rates", "-e", "editions", "--latest", "inbox.csv"]
