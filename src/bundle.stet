@@ -128,11 +128,7 @@ pub fn parts_in_conflict(bundles: [Bundle]) -> Set<PartId> {
   claim every part: PartId { result.has(part) == has_conflict(bundles, part.0, part.1) }
 
   var parts = Set<PartId>()
-  for index, bundle in bundles {
-    invariant every part: PartId {
-      parts.has(part) == has_conflict(bundles[..index], part.0, part.1)
-    }
-
+  for bundle in bundles {
     spec before = parts
     for at, slot in bundle.slots {
       invariant every part: PartId {

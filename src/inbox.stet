@@ -134,10 +134,7 @@ pub proof fn only_the_times_decide(rows: List<Row>, relisted: List<Row>) {
   claim in_order_received(rows).map(contents_of) == in_order_received(relisted).map(contents_of)
 
   (a, b) = (in_order_received(rows), in_order_received(relisted))
-  permutation_map(a, rows, contents_of)
-  permutation_map(b, relisted, contents_of)
   permutation_distinct(a, rows, row => row.received)
-  prove is_permutation(b.map(contents_of), a.map(contents_of))
   permutation_sorted(
     b.map(contents_of),
     a.map(contents_of),

@@ -92,6 +92,7 @@ pub proof fn different_answers_look_different(
 
   claim cell_words(first, :answered(a)) != cell_words(second, :answered(b))
 
+  // If just one of them got quotes, it still can't equal the other, which would have got some too.
   quoted_needs_quotes_again(in_words(first, a))
   quoted_needs_quotes_again(in_words(second, b))
 }

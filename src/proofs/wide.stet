@@ -13,9 +13,6 @@ proof fn trims_to_core(bytes: [u8], set: AsciiSet, start: Int, end: Int) {
   require is_core(bytes, set, start, end)
 
   claim bytes.trim_chars(set) == bytes[start..end]
-
-  prove bytes.skip_back(set) == end
-  prove bytes[..end].skip(0, set) == start
 }
 
 spec fn core_of(bytes: [u8], set: AsciiSet) -> (Int, Int) {
@@ -42,10 +39,7 @@ proof fn quotes_show(words: [u8]) {
   spec quoted = ['"'] + words + ['"']
   claim not passes_for_status(quoted)
 
-  prove quoted[0] == '"' and quoted[quoted.size - 1] == '"'
   prove not ascii_set(" ").has('"')
-  trims_to_core(quoted, ascii_set(" "), 0, quoted.size)
-  prove quoted.lower_ascii()[0] == '"'
 }
 
 // So an answer that's left bare can't be mistaken for another that was given quotes.
@@ -56,5 +50,4 @@ proof fn quoted_needs_quotes_again(words: [u8]) {
   if not needs_quotes(words) { return }
   (start, end) = core_of(words, ascii_set(" \""))
   trims_to_core(quoted, ascii_set(" \""), start + 1, end + 1)
-  prove quoted[start + 1..end + 1] == words[start..end]
 }
