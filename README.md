@@ -27,7 +27,7 @@ Every command takes the rows of all its inboxes in order of the column `received
 
 A status is `answered`, `refused` (asked, but not answered), `skipped` (the questionnaire didn't ask) or `lost` (a missing part has the answer, or decides whether it was asked).
 
-The exit code is 0 even if parts are missing. It's 1 if a survey had to be left out or didn't pass the comparison, 2 if the arguments, an inbox or an edition can't be read, and 3 if the output was lost. Standard error names each message and survey that was set aside. For a part in conflict, it gives the file and line of every intact copy, so that you can remove the wrong one.
+The exit code is 0 even if parts are missing. It's 1 if a survey had to be left out or didn't pass the comparison, 2 if the arguments, an inbox or an edition can't be read, and 3 if the output was lost. `compare` exits with 0 if there's no complete survey, so see that it printed some rows. Standard error names each message and survey that was set aside. For a part in conflict, it gives the file and line of every intact copy, so that you can remove the wrong one.
 
 To pack a survey as a monitor's phone does:
 
@@ -76,7 +76,7 @@ The proofs begin at a message's time, sender and text, and at an edition's parse
 
 **Editions.** An edition that's accepted has the questions and codes that its JSON gives, and each `when` test passes on just the answers that the JSON says.
 
-**Messages and joining (3, 5, 6, 13)**
+**Messages and joining (3, 5, 6, 11)**
 - The rows are put in order of their times, with none dropped or repeated. Those without a time come last, and ties stay as they were listed. So if the times all differ, the messages come out in the same order however they were listed. That the reports are then the same is only tested.
 - A message is taken as intact just when it's exactly what a phone writes for one part, with the right size and check. No other message's characters are joined. One that's damaged after its header still names its part.
 - Each part is joined to its own sender's survey, in its own place, whatever the order and the repeats, and whatever else arrives. A part is lacking just when no intact copy came, two intact copies differ, or the parts together don't give the survey's code.
@@ -93,15 +93,15 @@ The proofs begin at a message's time, sender and text, and at an edition's parse
 
 That a valid survey is decoded, and that nothing is guessed, rest on two things that the program can't check:
 - **The edition's file is the one that the phone used.** If you change a file once it's in use, say by reordering its options, old surveys can show wrong answers with no warning, and `compare` still says `same`. So give a changed questionnaire a new number.
-- **A message that passes its check is unchanged, and belongs to the survey that it names.** About one changed message in 46,656 passes. The survey's code then catches changed answers, but only once every part has come, and it doesn't cover the edition's number. And about one pair of surveys in two billion has the same code. NOTES.md has an example of each.
+- **A message that passes its check is unchanged, and belongs to the survey that it names.** NOTES.md says how rarely that fails, under its known limits.
 
-**Choosing the surveys (8, 9, 10)**
+**Choosing the surveys (3, 8, 9)**
 - A survey's well and date are its own answers to those two questions. A refusal, a skip, a loss and a question that the edition lacks stay apart.
 - Each decoded survey gets one use, by the table above. That the surveys are kept in the order in which they were first heard of, which decides the one that's `replaced`, is only tested.
 - **With `--latest`, a well that has a dated survey in the period counts exactly once,** by a survey of its latest date there. Only decoded surveys that show their well and date compete. So if the newest one lacks its first part, or is left out, an older visit is counted.
 - The surveys that are picked out for `table` and `rates` are just the counted ones, whole and in order. That the commands then print what they would if no others had arrived is only tested.
 
-**Reports (1, 2, 7, 10, 11, 12, 14, 15)**
+**Reports (1, 2, 7, 9, 10)**
 - `table` has one row for each answer, with its own survey, question, entry, status and value.
 - `table --wide` has the heading given above, and one row for each survey, in order, with a cell for every column. Each cell is about its own row's survey and its own column's question, as given above. It's exactly `refused`, `skipped` or `lost` just when that's its status. No answer's cell is one of those words in another case or with spaces around it, and two answers that `table` gives differently never get the same cell.
 - `rates` counts each answer, refusal, skip and loss once, as what it is, under its question's name, group and options. So the editions that it pools all ask the question outside any group, or all in groups of the same name. A rate is an option's share of the answers alone, to the nearest 0.1%.
