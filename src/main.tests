@@ -6,36 +6,13 @@ import ./base36
 import ./message
 import ./old_unpacker { OldUnpacker }
 import ./samples
-
-const example: Str = embed "../example/inbox.csv"
-
-const example_warnings = "wellsurvey: inbox.csv: line 8: the message isn't part of a survey\n"
-  + "wellsurvey: inbox.csv: line 10: the message is damaged\n"
-
-fn with_tool(scene: fn()) {
-  scenarios.run(
-    main,
-    autostart: false,
-    files: [
-      ("inbox.csv", example),
-      ("editions/1.json", samples.first_json),
-      ("editions/2.json", samples.second_json),
-    ],
-    scene,
-  )
-}
-
-// Leaves out CSV's quotes, so that the expected rows are easier to read.
-fn rows_of(command: Str) -> List<Text> {
-  run_command(command).stdout.replace("\"", "").lines().map(line => Text(line))
-}
-
-fn refusal(reason: Str) -> CommandResult {
-  CommandResult { exit_code: 2, stderr: "wellsurvey: {reason}\n" }
+import ./scenes/helpers {
+  commands, example_warnings, printed, refusal, row_from, rows_about, rows_of, timed_heading,
+  with_example, write_inbox,
 }
 
 test "resend lists the missing and the damaged parts" with scenarios {
-  with_tool(() => {
+  with_example(() => {
     expect run_command("resend inbox.csv") == CommandResult {
       stdout: "sender,survey,edition,part,parts,reason\n"
         + `"+254700000002","1EMQM2","2","2","3","missing"`
@@ -48,33 +25,32 @@ test "resend lists the missing and the damaged parts" with scenarios {
 }
 
 test "a part that comes in a later inbox is no longer requested" with scenarios {
-  with_tool(() => {
-    whole = message.split(1, "0121Z60008All well")[0]
-    write_file("later.csv", concat(["\u{feff}text,sender\r\n ", whole, " ,+254700000001\r\n"]))
+  with_example(() => {
+    whole = message.split(1, "0121Z60008All well")[0].utf8_lossy()
+    write_inbox("later.csv", [" {whole} ,+254700000001\r"], heading: "\u{feff}text,sender\r")
     expect rows_of("resend inbox.csv later.csv")[1..] == ["+254700000002,1EMQM2,2,2,3,missing"]
   })
 }
 
 test "spaces around a sender don't part a survey" with scenarios {
-  with_tool(() => {
-    parts = message.split(1, "010001005K" + "a".repeat(200))
-    write_file("spaced.csv", concat(["sender,text\nann,", parts[0], "\n ann ,", parts[1], "\n"]))
+  with_example(() => {
+    packed = "010001005K" + "a".repeat(200)
+    write_inbox("spaced.csv", [row_from("ann", 1, packed), row_from(" ann ", 1, packed, part: 2)])
     expect rows_of("resend spaced.csv")[1..] == []
   })
 }
 
 test "a damaged survey is requested, even if the same characters came under another edition"
     with scenarios {
-  with_tool(() => {
-    (whole, cut) = (message.split(1, "0100010000")[0], message.split(3, "0100010000")[0])
-    write_file("two.csv", concat(["sender,text\nann,", whole, "\nann,", cut.first_items(20), "\n"]))
+  with_example(() => {
+    write_inbox("two.csv", [row_from("ann", 1, "0100010000"), "ann,WP3 BS9AF9 1/1 01000"])
     expect rows_of("resend two.csv")[1..] == ["ann,BS9AF9,3,1,1,damaged"]
   })
 }
 
 test "a message that isn't UTF-8 is only set aside" with scenarios {
-  with_tool(() => {
-    write_file("odd.csv", concat(["sender,text\nann,caf", [0xe9], "\n"]))
+  with_example(() => {
+    write_inbox("odd.csv", [concat(["ann,caf", [0xe9]])])
     expect run_command("resend odd.csv") == CommandResult {
       stdout: "sender,survey,edition,part,parts,reason\n",
       stderr: "wellsurvey: odd.csv: line 2: the message isn't part of a survey\n",
@@ -83,9 +59,9 @@ test "a message that isn't UTF-8 is only set aside" with scenarios {
 }
 
 test "an inbox that can't be read stops the command" with scenarios {
-  with_tool(() => {
-    write_file("columns.csv", "from,text\n")
-    write_file("quote.csv", "sender,text\nann,\"WP1\n")
+  with_example(() => {
+    write_inbox("columns.csv", [], heading: "from,text")
+    write_inbox("quote.csv", ["ann,\"WP1"])
     expect run_command("resend none.csv") == refusal("none.csv: no such file or folder")
     expect run_command("resend columns.csv")
       == refusal("columns.csv: it has no column named sender")
@@ -94,24 +70,9 @@ test "an inbox that can't be read stops the command" with scenarios {
   })
 }
 
-// Saves an inbox in which Ann sends these surveys, each an edition and its characters.
-fn write_inbox(name: Str, surveys: [(Int, Str)]) {
-  var inbox = "sender,text\n"
-  for (edition, characters) in surveys {
-    for text in message.split(edition, characters) { inbox.add("ann,\"{text.utf8_lossy()}\"\n") }
-  }
-
-  write_file(name, inbox)
-}
-
-// Returns one survey's rows of a report, without the three columns that say which it is.
-fn rows_about(code: Str, rows: [Text]) -> List<Text> {
-  rows.filter(row => row.contains(code)).map(row => row.split(',').list()[3..].join(","))
-}
-
 test "the table has a row for each question, and none for a survey that hasn't arrived"
     with scenarios {
-  with_tool(() => {
+  with_example(() => {
     result = run_command("table -e editions inbox.csv")
     expect result.exit_code == 0 and result.stderr == example_warnings
 
@@ -133,7 +94,7 @@ test "the table has a row for each question, and none for a survey that hasn't a
 }
 
 test "nothing is read from the part after a missing one" with scenarios {
-  with_tool(() => {
+  with_example(() => {
     expect rows_about("1EMQM2", rows_of("table -e editions inbox.csv")).last_items(6) == [
       "fee,2,answered,20",
       "other_source,2,skipped,",
@@ -146,16 +107,23 @@ test "nothing is read from the part after a missing one" with scenarios {
 }
 
 test "a text can't pass for a status or run as a formula" with scenarios {
-  with_tool(() => {
-    write_inbox("texts.csv", [(1, "0100010004lost"), (1, "0100010007-SUM(A)")])
+  with_example(() => {
+    write_inbox("texts.csv", [
+      row_from("ann", 1, "0100010004lost"),
+      row_from("ann", 1, "0100010007-SUM(A)"),
+    ])
     expect rows_about("remarks", rows_of("table -e editions texts.csv"))
       == ["remarks,,answered,lost", "remarks,,answered,'-SUM(A)"]
   })
 }
 
 test "a survey that can't be decoded is named and left out, and the rest are kept" with scenarios {
-  with_tool(() => {
-    write_inbox("odd.csv", [(3, "0100010000"), (2, "0100010000"), (1, "0100010000")])
+  with_example(() => {
+    write_inbox("odd.csv", [
+      row_from("ann", 3, "0100010000"),
+      row_from("ann", 2, "0100010000"),
+      row_from("ann", 1, "0100010000"),
+    ])
     result = run_command("table -e editions odd.csv")
     expect result.exit_code == 1 and result.stdout.lines().size == 1 + 8
     expect result.stderr.lines() == [
@@ -167,26 +135,28 @@ test "a survey that can't be decoded is named and left out, and the rest are kep
 
 test "parts are joined across inboxes, but only with their own sender's and survey's"
     with scenarios {
-  with_tool(() => {
+  with_example(() => {
     (a, b) = ("a".repeat(200), "b".repeat(200))
-    first = message.split(1, "010001005K{a}")
-    second = message.split(1, "011001005K{b}")
-    write_file("monday.csv", concat(["sender,text\nann,", first[1], "\nann,", second[1], "\n"]))
-    write_file("tuesday.csv", concat(["sender,text\nbob,", second[0], "\nann,", first[0], "\n"]))
+    (first, second) = ("010001005K{a}", "011001005K{b}")
+    write_inbox("monday.csv", [
+      row_from("ann", 1, first, part: 2),
+      row_from("ann", 1, second, part: 2),
+    ])
+    write_inbox("tuesday.csv", [row_from("bob", 1, second), row_from("ann", 1, first)])
 
     table = rows_of("table -e editions monday.csv tuesday.csv")
     expect rows_about(",well,", table) == ["well,,answered,37", "well,,lost,", "well,,answered,38"]
     expect rows_about("remarks", table)
       == ["remarks,,answered,{a}", "remarks,,lost,", "remarks,,lost,"]
 
-    code = message.survey_code("011001005K{b}")
+    code = message.survey_code(second)
     expect rows_of("resend monday.csv tuesday.csv")[1..]
       == ["ann,{code},1,1,2,missing", "bob,{code},1,2,2,missing"]
   })
 }
 
 test "a mistake in the editions stops the command" with scenarios {
-  with_tool(() => {
+  with_example(() => {
     write_file("latin/1.json", concat(["caf", [0xe9]]))
     unreadable = run_command("table -e latin inbox.csv")
     expect unreadable.exit_code == 2 and unreadable.stderr.contains("latin/1.json")
@@ -201,7 +171,7 @@ test "a mistake in the editions stops the command" with scenarios {
 }
 
 test "other files among the editions aren't read" with scenarios {
-  with_tool(() => {
+  with_example(() => {
     write_file(each("editions/._1.json", "editions/1.json.bak"), "not an edition")
     expect run_command("table -e editions inbox.csv").exit_code == 0
   })
@@ -209,7 +179,7 @@ test "other files among the editions aren't read" with scenarios {
 
 test "rates pool the editions that offer the same options, and keep the others apart"
     with scenarios {
-  with_tool(() => {
+  with_example(() => {
     rows = rows_of("rates -e editions inbox.csv")
     expect rows[..9] == [
       "question,editions,option,count,percent,answered,refused,skipped,lost",
@@ -229,14 +199,14 @@ test "rates pool the editions that offer the same options, and keep the others a
 }
 
 test "an empty inbox has no rates" with scenarios {
-  with_tool(() => {
+  with_example(() => {
     write_inbox("empty.csv", [])
     expect rows_of("rates -e editions empty.csv").size == 1
   })
 }
 
 test "compare checks the complete surveys, and no others" with scenarios {
-  with_tool(() => {
+  with_example(() => {
     expect run_command("compare -e editions inbox.csv").exit_code == 0
     expect rows_of("compare -e editions inbox.csv") == [
       "sender,survey,edition,agreement,repacks,detail",
@@ -248,26 +218,30 @@ test "compare checks the complete surveys, and no others" with scenarios {
 }
 
 test "compare exits with 1 unless every complete survey is read the same" with scenarios {
-  with_tool(() => {
-    write_inbox("one.csv", [(1, "0100010000")])
+  with_example(() => {
+    write_inbox("one.csv", [row_from("ann", 1, "0100010000")])
     OldUnpacker.unpack.answer_next(:rejected("no"))
     differs = run_command("compare -e editions one.csv")
     expect differs.exit_code == 1
     expect differs.stdout.lines()[1] == "ann,BS9AF9,1,different,yes,only old rejects it: no"
 
-    write_inbox("misfit.csv", [(2, "0100010000")])
+    write_inbox("misfit.csv", [row_from("ann", 2, "0100010000")])
     misfit = run_command("compare -e editions misfit.csv")
     expect misfit.exit_code == 1 and misfit.stdout.contains("ann,BS9AF9,2,both reject,,it ends")
 
-    write_inbox("unknown.csv", [(3, "0100010000")])
+    write_inbox("unknown.csv", [row_from("ann", 3, "0100010000")])
     unknown = run_command("compare -e editions unknown.csv")
     expect unknown.exit_code == 1 and unknown.stderr.contains("there's no file for its edition")
   })
 }
 
 test "compare goes on after a survey that doesn't pass" with scenarios {
-  with_tool(() => {
-    write_inbox("mixed.csv", [(3, "0100010000"), (2, "0100010000"), (1, "0100010000")])
+  with_example(() => {
+    write_inbox("mixed.csv", [
+      row_from("ann", 3, "0100010000"),
+      row_from("ann", 2, "0100010000"),
+      row_from("ann", 1, "0100010000"),
+    ])
     result = run_command("compare -e editions mixed.csv")
     expect result.exit_code == 1
     expect result.stdout.lines()[1..] == [
@@ -278,7 +252,7 @@ test "compare goes on after a survey that doesn't pass" with scenarios {
 }
 
 test "a reader that goes away ends the command with 141" with scenarios {
-  with_tool(() => {
+  with_example(() => {
     process = start_command("table -e editions inbox.csv")
     process.close_output()
     expect process.wait_for_exit(1m) == 141
@@ -300,21 +274,17 @@ fn write_edition(number: Int, questions: [Str]) {
   write_file("editions/{number}.json", "\{\"edition\": {number}, \"questions\": [{listed}]}")
 }
 
-fn write_rows(name: Str, rows: [Str]) { write_file(name, "sender,text\n{rows.join("\n")}\n") }
-
-fn with_short_editions(inbox: [Str], scene: fn()) {
+fn with_short_editions(inbox: [[u8]], scene: fn()) {
   scenarios.run(main, autostart: false, () => {
     write_edition(1, [well, visited, status])
     write_edition(2, [visited, wide_well, remarks, status])
-    write_rows("inbox.csv", inbox)
+    write_inbox("inbox.csv", inbox)
     scene()
   })
 }
 
-fn printed(rows: [Str]) -> CommandResult { CommandResult { stdout: "{rows.join("\n")}\n" } }
-
 test "rates count a well once, by its latest visit in any edition" with scenarios {
-  inbox = [
+  inbox: List<[u8]> = [
     "0700000001,WP1 D7BRV5 1/1 061Z40 J3G",
     "0700000001,WP1 OCSRQT 1/1 071Z61 N4K",
     "0700000002,WP2 8FYJQU 1/1 1Z2008001 LFP",
@@ -334,7 +304,7 @@ test "rates count a well once, by its latest visit in any edition" with scenario
 
 test "the latest visit borrows nothing for what it lost or refused" with scenarios {
   cut = "0700000001,\"WP2 PQW6HE 1/2 1Z600C45{loose_handle} 1RB\""
-  inbox = [
+  inbox: List<[u8]> = [
     cut[..],
     "0700000001,WP1 8WE3OK 1/1 0B1YP0 9LT",
     "0700000002,WP1 VEJZL9 1/1 021Z2* D5O",
@@ -355,7 +325,7 @@ test "the latest visit borrows nothing for what it lost or refused" with scenari
 }
 
 test "a period needs no well, and a survey that's left out is still flagged" with scenarios {
-  inbox = [
+  inbox: List<[u8]> = [
     "0700000001,WP1 5WAZKM 1/1 *1Z51 RBB",
     "0700000001,WP1 K1EB1I 1/1 03*1 QUC",
     "0700000001,WP1 D5Q813 1/1 031Z20 O7V",
@@ -382,7 +352,7 @@ test "a period needs no well, and a survey that's left out is still flagged" wit
 
 test "a later survey that doesn't fit its edition displaces nothing" with scenarios {
   with_short_editions([], () => {
-    write_inbox("inbox.csv", [(1, "031Z20"), (1, "031Z67")])
+    write_inbox("inbox.csv", [row_from("ann", 1, "031Z20"), row_from("ann", 1, "031Z67")])
     result = run_command("table -e editions --latest inbox.csv")
     expect result.exit_code == 1 and result.stderr.contains("is left out")
     expect rows_about("visited", result.stdout.lines().map(line => Text(line)))
@@ -391,7 +361,7 @@ test "a later survey that doesn't fit its edition displaces nothing" with scenar
 }
 
 test "a date that isn't a real day as YYYY-MM-DD is refused" with scenarios {
-  with_tool(() => {
+  with_example(() => {
     date = each("2027-02-29", "2027-13-01", "2027-1-04", "20270104", "2027-01-04T00:00", "")
     result = run_command(
       "{each("table", "rates", "visits")} -e editions {each("--from", "--to")}={date} inbox.csv"
@@ -401,7 +371,7 @@ test "a date that isn't a real day as YYYY-MM-DD is refused" with scenarios {
 }
 
 test "a period can be one day, or wider than any survey's date, but not backward" with scenarios {
-  with_tool(() => {
+  with_example(() => {
     expect run_command("table -e editions --from 0001-01-01 --to 9999-12-31 inbox.csv")
       == run_command("table -e editions inbox.csv")
     expect rows_of("rates -e editions --from 2028-02-29 inbox.csv").size == 1
@@ -414,7 +384,7 @@ test "a period can be one day, or wider than any survey's date, but not backward
 }
 
 test "compare and resend take none of the options" with scenarios {
-  with_tool(() => {
+  with_example(() => {
     option = each("--latest", "--from 2027-01-01", "--to 2027-01-31")
     result = run_command("{each("compare -e editions", "resend")} {option} inbox.csv")
     expect result.exit_code == 2 and result.stdout.is_empty()
@@ -424,7 +394,7 @@ test "compare and resend take none of the options" with scenarios {
 const visits_header = "well,visited,sender,survey,edition,complete,use"
 
 test "visits sorts wells as numbers, and a visit after the period makes none older" with scenarios {
-  inbox = [
+  inbox: List<[u8]> = [
     "0700000001,WP1 AJ8A1F 1/1 091Z11 CML",
     "0700000001,WP1 JYDLVO 1/1 091Z00 LXK",
     "0700000002,WP2 VSPX1S 1/1 1Y600A001 NBF",
@@ -448,13 +418,13 @@ test "visits sorts wells as numbers, and a visit after the period makes none old
 
 test "a repeat or a late part doesn't bring a corrected survey back" with scenarios {
   with_short_editions([], () => {
-    write_rows("tue.csv", [
+    write_inbox("tue.csv", [
       "0700000001,\"WP2 BD3BSZ 1/2 1Z500545{loose_handle} XHG\"",
       "0700000001,WP1 1PL4NQ 1/1 051Z51 F7W",
       "0700000001,WP1 AY8N2E 1/1 051Z30 M3G",
       "0700000001,WP1 MBHW7K 1/1 051Z31 COL",
     ])
-    write_rows("later.csv", [
+    write_inbox("later.csv", [
       "0700000001,WP2 Q9DIUR 1/1 1Z5005000 KL7",
       "0700000002,WP1 VEHT1C 1/1 051Z50 TFZ",
       "0700000001,WP2 BD3BSZ 2/2 e parts next month.1 FZ7",
@@ -473,7 +443,7 @@ test "a repeat or a late part doesn't bring a corrected survey back" with scenar
 }
 
 test "visits says why a survey has no well or date, and lists those last" with scenarios {
-  inbox = [
+  inbox: List<[u8]> = [
     "0700000001,WP2 DRTI80 2/2 e parts next month.1 KA6",
     "0700000001,WP1 5WAZKM 1/1 *1Z51 RBB",
     "0700000001,WP1 K1EB1I 1/1 03*1 QUC",
@@ -506,8 +476,8 @@ test "visits says why a survey has no well or date, and lists those last" with s
 }
 
 test "visits has the table's surveys, and no others" with scenarios {
-  with_tool(() => {
-    write_inbox("unknown.csv", [(3, "0100010000")])
+  with_example(() => {
+    write_inbox("unknown.csv", [row_from("ann", 3, "0100010000")])
     result = run_command("visits -e editions inbox.csv unknown.csv")
     expect result.exit_code == 1 and result.stderr.contains("there's no file for its edition")
     expect result.stdout.replace("\"", "").lines()[1..] == [
@@ -526,9 +496,12 @@ const people = `{"name": "people", "type": "number", "min": 1, "max": 30}`
 const fault = `{"name": "fault", "type": "choice", "options": ["pump", "pipe"],`
   + ` "when": [{"question": "status", "is": ["broken"]}]}`
 
-const two_wells = ["0700000001,WP1 D7BRV5 1/1 061Z40 J3G", "0700000002,WP1 C5B9P2 1/1 071Z51* RLY"]
+const two_wells: [[u8]] = [
+  "0700000001,WP1 D7BRV5 1/1 061Z40 J3G",
+  "0700000002,WP1 C5B9P2 1/1 071Z51* RLY",
+]
 
-fn with_fault_editions(inbox: [Str], scene: fn()) {
+fn with_fault_editions(inbox: [[u8]], scene: fn()) {
   with_short_editions(inbox, () => {
     write_edition(1, [well, visited, status, fault])
     more_faults = fault.replace(`["pump"`, `["solar", "pump"`)
@@ -549,7 +522,7 @@ test "the wide table has a row for each survey, and no columns from an unused ed
 }
 
 test "editions share a column by its name, and the lowest one sets the order" with scenarios {
-  inbox = [
+  inbox: List<[u8]> = [
     "0700000002,WP2 0G5D6O 1/1 1Z5088Kaloleni1001 UXK",
     "0700000001,WP1 7U0COU 1/1 061Z410 O4Y",
     "0700000002,WP2 MNBZW2 1/1 1Z609*00ENew rod fitted TC6",
@@ -580,7 +553,7 @@ test "a partial survey's row says what's lost" with scenarios {
 }
 
 test "a group has one column, and its questions fill none" with scenarios {
-  inbox = [
+  inbox: List<[u8]> = [
     "0700000002,WP10 K9NVS9 1/1 0BO4K-121P SPP",
     "0700000001,WP3 5M0B47 1/1 062351 2AD",
     "0700000001,WP3 2Q7AIF 1/1 0700 GBG",
@@ -605,7 +578,7 @@ test "a group has one column, and its questions fill none" with scenarios {
 }
 
 test "a survey that isn't counted adds no row and no column" with scenarios {
-  inbox = [
+  inbox: List<[u8]> = [
     "0700000001,WP2 HW1WMB 1/1 1Z2068Kaloleni1000 4JG",
     "0700000001,WP1 9TZMVC 1/1 071Z311 14R",
     "0700000002,WP1 87XNWZ 1/1 061Z60 42W",
@@ -644,7 +617,7 @@ test "the wide table flags a survey that's left out, as the long one does" with 
 
 test "only table takes --wide" with scenarios {
   with_fault_editions(two_wells, () => {
-    command = each("rates -e editions", "visits -e editions", "compare -e editions", "resend")
+    command = each(commands.filter(other => not other.starts_with("table")))
     result = run_command("{command} --wide inbox.csv")
     expect result.exit_code == 2 and result.stdout.is_empty()
   })
@@ -661,13 +634,13 @@ test "in the wide table, neither a text nor an option can pass for a status" wit
     word = each("refused", "skipped", "lost")
     write_edition(1, [village, status.replace("broken", word)[..]])
     packed = "{word.size}{word}1"
-    write_inbox("inbox.csv", [(1, packed[..]), (1, "**")])
+    write_inbox("inbox.csv", [row_from("ann", 1, packed), row_from("ann", 1, "**")])
     expect wide_cells()[1..] == [["\"{word}\"", "\"{word}\""], ["refused", "refused"]]
   })
 }
 
 test "nor can one that differs from a status in its case, spaces or quotes" with scenarios {
-  inbox = [
+  inbox: List<[u8]> = [
     "0700000001,WP1 0PMBJV 1/1 104Lost Y6S",
     "0700000001,WP1 JPYN7Z 1/1 205lost  XLD",
     "0700000001,WP1 30ES0D 1/1 308 REFUSED G9Q",
@@ -691,7 +664,12 @@ test "nor can one that differs from a status in its case, spaces or quotes" with
 test "any other text is as the long table gives it, and can't run as a formula" with scenarios {
   with_short_editions([], () => {
     write_edition(1, [village])
-    write_inbox("inbox.csv", [(1, "5Lost."), (1, "8lost rod"), (1, "6Dry,-1"), (1, "7-SUM(A)")])
+    write_inbox("inbox.csv", [
+      row_from("ann", 1, "5Lost."),
+      row_from("ann", 1, "8lost rod"),
+      row_from("ann", 1, "6Dry,-1"),
+      row_from("ann", 1, "7-SUM(A)"),
+    ])
     long = csv.rows(run_command("table -e editions inbox.csv").stdout, ',')
     expect wide_cells()[1..] == long[1..].map(row => copy row[6..])
     expect wide_cells()[1..3] == [["Lost."], ["lost rod"]] and wide_cells()[4] == ["'-SUM(A)"]
@@ -716,16 +694,16 @@ fn with_three_statuses(scene: fn()) {
   })
 }
 
-fn write_timed_rows(name: Str, rows: [Str]) {
-  write_file(name, "received,sender,text\n{rows.join("\n")}\n")
-}
-
 test "a correction stands even if the newest message is listed first" with scenarios {
   with_three_statuses(() => {
-    write_timed_rows("inbox.csv", [
-      "2027-01-04T15:00,0700000001,WP1 OKO6RR 1/1 061Z41 ZA6",
-      "2027-01-04T09:00,0700000001,WP1 D7BRV5 1/1 061Z40 J3G",
-    ])
+    write_inbox(
+      "inbox.csv",
+      [
+        "2027-01-04T15:00,0700000001,WP1 OKO6RR 1/1 061Z41 ZA6",
+        "2027-01-04T09:00,0700000001,WP1 D7BRV5 1/1 061Z40 J3G",
+      ],
+      timed_heading,
+    )
     expect run_command("visits -e editions --latest inbox.csv") == printed([
       visits_header,
       "7,2027-01-04,0700000001,D7BRV5,1,yes,replaced",
@@ -736,16 +714,24 @@ test "a correction stands even if the newest message is listed first" with scena
 
 test "rows are ordered across inboxes, and equal times keep their order" with scenarios {
   with_three_statuses(() => {
-    write_timed_rows("new.csv", [
-      "2027-01-05T08:00,0700000001,WP1 D7BRV5 1/1 061Z40 J3G",
-      "2027-01-04 15:00:30,0700000001,WP1 HPRU2L 1/1 061Z42 62P",
-      "2027-01-04 15:00:00,0700000002,WP1 59EJ4X 1/1 071Z40 8Z8",
-    ])
-    write_timed_rows("old.csv", [
-      "2027-01-04T15:00,0700000002,WP1 SA9JP3 1/1 071Z41 SAC",
-      "2027-01-04T09:00,0700000001,WP1 D7BRV5 1/1 061Z40 J3G",
-      "2027-01-04T08:00,0700000001,WP1 44VLIO 1/1 081Z40 E46",
-    ])
+    write_inbox(
+      "new.csv",
+      [
+        "2027-01-05T08:00,0700000001,WP1 D7BRV5 1/1 061Z40 J3G",
+        "2027-01-04 15:00:30,0700000001,WP1 HPRU2L 1/1 061Z42 62P",
+        "2027-01-04 15:00:00,0700000002,WP1 59EJ4X 1/1 071Z40 8Z8",
+      ],
+      timed_heading,
+    )
+    write_inbox(
+      "old.csv",
+      [
+        "2027-01-04T15:00,0700000002,WP1 SA9JP3 1/1 071Z41 SAC",
+        "2027-01-04T09:00,0700000001,WP1 D7BRV5 1/1 061Z40 J3G",
+        "2027-01-04T08:00,0700000001,WP1 44VLIO 1/1 081Z40 E46",
+      ],
+      timed_heading,
+    )
     expect run_command("table -e editions --wide --latest new.csv old.csv") == printed([
       "sender,survey,edition,well,visited,status",
       "0700000001,44VLIO,1,9,2027-01-04,working",
@@ -757,13 +743,17 @@ test "rows are ordered across inboxes, and equal times keep their order" with sc
 
 test "rows without a time come last, with no warning" with scenarios {
   with_three_statuses(() => {
-    write_rows("typed.csv", ["0700000001,WP1 HPRU2L 1/1 061Z42 62P"])
-    write_timed_rows("inbox.csv", [
-      "04/01/2027 15:00,0700000002,WP1 Y6UHXP 1/1 071Z42 B0K",
-      "2027-02-30T09:00,0700000002,WP1 SA9JP3 1/1 071Z41 SAC",
-      "2027-03-01T09:00,0700000002,WP1 59EJ4X 1/1 071Z40 8Z8",
-      "2027-01-04T09:00,0700000001,WP1 D7BRV5 1/1 061Z40 J3G",
-    ])
+    write_inbox("typed.csv", ["0700000001,WP1 HPRU2L 1/1 061Z42 62P"])
+    write_inbox(
+      "inbox.csv",
+      [
+        "04/01/2027 15:00,0700000002,WP1 Y6UHXP 1/1 071Z42 B0K",
+        "2027-02-30T09:00,0700000002,WP1 SA9JP3 1/1 071Z41 SAC",
+        "2027-03-01T09:00,0700000002,WP1 59EJ4X 1/1 071Z40 8Z8",
+        "2027-01-04T09:00,0700000001,WP1 D7BRV5 1/1 061Z40 J3G",
+      ],
+      timed_heading,
+    )
     expect run_command("visits -e editions --latest typed.csv inbox.csv") == printed([
       visits_header,
       "7,2027-01-04,0700000001,D7BRV5,1,yes,replaced",
@@ -818,17 +808,17 @@ test "every report takes the rows in the order received" (
   with_three_statuses(() => {
     for (name, rows) in [("first.csv", first), ("second.csv", second)] {
       lines = rows.map(((stamp, sent)) => "{stamp.cell},{sent.row}")
-      write_timed_rows(name, lines.map(line => line[..]))
+      write_inbox(name, lines.map(line => line.bytes), timed_heading)
     }
 
-    var in_order = List<Str>()
+    var in_order = List<[u8]>()
     for rank in 0..=7 {
       for (stamp, sent) in first + second {
         if stamp.rank == rank { in_order.push(sent.row) }
       }
     }
 
-    write_rows("in_order.csv", in_order)
+    write_inbox("in_order.csv", in_order)
     for command in ["table -e editions", "visits -e editions --latest", "resend"] {
       expect rows_of("{command} first.csv second.csv") == rows_of("{command} in_order.csv")
     }
@@ -837,14 +827,16 @@ test "every report takes the rows in the order received" (
 
 test "a warning names its message's own file and line, whenever that came" with scenarios {
   with_three_statuses(() => {
-    write_timed_rows("new.csv", [
-      "2027-01-05T09:00,ann,Hello",
-      "2027-01-05T08:00,{Sent.working.row}",
-    ])
-    write_timed_rows("old.csv", [
-      "2027-01-04T09:00,{Sent.working.row}",
-      "2027-01-04T08:00,{Sent.damaged.row}",
-    ])
+    write_inbox(
+      "new.csv",
+      ["2027-01-05T09:00,ann,Hello", "2027-01-05T08:00,{Sent.working.row}"],
+      timed_heading,
+    )
+    write_inbox(
+      "old.csv",
+      ["2027-01-04T09:00,{Sent.working.row}", "2027-01-04T08:00,{Sent.damaged.row}"],
+      timed_heading,
+    )
     expect run_command("resend new.csv old.csv").stderr.lines() == [
       "wellsurvey: new.csv: line 2: the message isn't part of a survey",
       "wellsurvey: old.csv: line 3: the message is damaged",
@@ -861,7 +853,7 @@ fn group_json(name: Str, questions: [Str]) -> Text {
 }
 
 test "rates don't add households to wells" with scenarios {
-  inbox = ["0700000001,WP1 VM38N0 1/1 3111 XBY", "0700000002,WP2 VXTRTT 1/1 0 U6K"]
+  inbox: List<[u8]> = ["0700000001,WP1 VM38N0 1/1 3111 XBY", "0700000002,WP2 VXTRTT 1/1 0 U6K"]
   with_short_editions(inbox, () => {
     write_edition(1, [group_json("households", [pays])])
     write_edition(2, [pays])
@@ -877,7 +869,7 @@ test "rates don't add households to wells" with scenarios {
 }
 
 test "rates pool groups of the same name, whatever their tests, and no others" with scenarios {
-  inbox = [
+  inbox: List<[u8]> = [
     "0700000001,WP4 9T13FB 1/1 2200 HRI",
     "0700000001,WP3 NX65GL 1/1 201 Q92",
     "0700000002,WP1 VM38N0 1/1 3111 XBY",
@@ -908,7 +900,7 @@ fn conflict_warning(file: Str, line: Int, part: Int, code: Str) -> Text {
 
 test "each message in a conflict is named" with scenarios {
   with_three_statuses(() => {
-    write_rows("inbox.csv", [
+    write_inbox("inbox.csv", [
       "0700000001,WP1 D7BRV5 1/1 061Z40 J3G",
       "0700000002,WP1 SA9JP3 1/1 071Z41 SAC",
       "0700000001,WP1 D7BRV5 1/1 061Z42 KXS",
@@ -927,8 +919,8 @@ test "each message in a conflict is named" with scenarios {
 
 test "a part that doesn't give its survey's code is named too" with scenarios {
   with_three_statuses(() => {
-    write_rows("first.csv", ["0700000002,WP1 SA9JP3 1/1 071Z41 SAC"])
-    write_rows("second.csv", ["0700000001,WP1 D7BRV5 1/1 061Z42 KXS"])
+    write_inbox("first.csv", ["0700000002,WP1 SA9JP3 1/1 071Z41 SAC"])
+    write_inbox("second.csv", ["0700000001,WP1 D7BRV5 1/1 061Z42 KXS"])
     expect run_command("resend first.csv second.csv") == CommandResult {
       ..printed(["sender,survey,edition,part,parts,reason", "0700000001,D7BRV5,1,1,1,conflict"]),
       stderr: conflict_warning("second.csv", 2, 1, "D7BRV5"),
@@ -967,12 +959,12 @@ test "each row whose part is set aside is named once, and no other row is" (
   first: List<(Stamp, PartCopy)>,
   second: List<(Stamp, PartCopy)>,
 ) with scenarios {
-  with_tool(() => {
+  with_example(() => {
     all = (first + second).map(row => row.1)
     var expected = ""
     for (name, rows) in [("first.csv", first), ("second.csv", second)] {
       lines = rows.map(((stamp, sent)) => "{stamp.cell},{sent.row()}")
-      write_timed_rows(name, lines.map(line => line[..]))
+      write_inbox(name, lines.map(line => line.bytes), timed_heading)
       for at, (_, sent) in rows {
         if sent.fate is :cut {
           expected.add("wellsurvey: {name}: line {at + 2}: the message is damaged\n")
@@ -982,13 +974,7 @@ test "each row whose part is set aside is named once, and no other row is" (
       }
     }
 
-    for command in [
-      "table -e editions",
-      "rates -e editions",
-      "visits -e editions",
-      "compare -e editions",
-      "resend",
-    ] {
+    for command in commands {
       result = run_command("{command} first.csv second.csv")
       expect result.exit_code == 0 and result.stderr.lines().sorted() == expected.lines().sorted()
     }
@@ -998,16 +984,9 @@ test "each row whose part is set aside is named once, and no other row is" (
 // The tests below are of inboxes that aren't UTF-8.
 test "two senders in Latin-1 stop the command, and don't become one" with scenarios {
   with_three_statuses(() => {
-    sent = ",WP1 D7BRV5 1/1 061Z40 J3G\n"
-    write_file("inbox.csv", concat(["sender,text\nRen", [0xe9], sent, "Ren", [0xe8], sent]))
-    command = each(
-      "table -e editions",
-      "rates -e editions",
-      "visits -e editions",
-      "compare -e editions",
-      "resend",
-    )
-    expect run_command("{command} inbox.csv")
+    sent = ",WP1 D7BRV5 1/1 061Z40 J3G"
+    write_inbox("inbox.csv", [concat(["Ren", [0xe9], sent]), concat(["Ren", [0xe8], sent])])
+    expect run_command("{each(commands)} inbox.csv")
       == refusal("inbox.csv: line 2: the sender isn't valid UTF-8")
   })
 }
@@ -1038,17 +1017,15 @@ test "a survey's sender is kept byte for byte, or else the command stops at its 
   has_byte_order_mark: Bool,
   rows: List<OddRow>,
 ) with scenarios {
-  with_tool(() => {
+  with_example(() => {
     mark = if has_byte_order_mark { "\u{feff}" } else { "" }
-    var inbox = concat([mark, "\"caf", [0xe9], "\",sender,text\n"])
+    var lines = List<List<u8>>(), line_number = 2
     var senders = Set<List<u8>>(), first_garbled: Int? = none
     for row in rows {
       sender = concat(["R", row.sender.flat_map(piece => piece.bytes)])
       if row.said.names_a_survey {
         senders.add(copy sender.trim())
-        if sender.utf8() is none and first_garbled is none {
-          first_garbled = 1 + inbox.count(byte => byte == '\n')
-        }
+        if sender.utf8() is none and first_garbled is none { first_garbled = line_number }
       }
 
       cells = [
@@ -1056,10 +1033,13 @@ test "a survey's sender is kept byte for byte, or else the command stops at its 
         quoted_cell("R", row.sender),
         quoted_cell(row.said.start, row.text_end),
       ]
-      inbox.extend(concat([cells[0], ",", cells[1], ",", cells[2], "\n"]))
+      written = concat([cells[0], ",", cells[1], ",", cells[2]])
+      line_number += 1 + written.count(byte => byte == '\n')
+      lines.push(written)
     }
 
-    write_file("odd.csv", inbox)
+    heading = concat([mark, "\"caf", [0xe9], "\",sender,text"])
+    write_inbox("odd.csv", lines.map(line => line[..]), heading)
     result = run_command("resend odd.csv")
     if first_garbled is some(line) {
       expect result == refusal("odd.csv: line {line}: the sender isn't valid UTF-8")
@@ -1072,13 +1052,14 @@ test "a survey's sender is kept byte for byte, or else the command stops at its 
 
 test "only stray bytes in a survey's own sender stop the command" with scenarios {
   with_three_statuses(() => {
-    sent = ",WP1 D7BRV5 1/1 061Z40 J3G\n"
-    inbox = concat(["\nsender,text\n\nRen", [0xe9], ",Hello\nRen\u{fffd}", sent, "\nRené", sent])
-    write_file("inbox.csv", inbox)
+    sent = ",WP1 D7BRV5 1/1 061Z40 J3G"
+    (chat, garbled) = (concat(["Ren", [0xe9], ",Hello"]), concat(["Ren", [0xe9], sent]))
+    (real, accented) = ("Ren\u{fffd}{sent}", "René{sent}")
+    write_inbox("inbox.csv", ["", chat, real, "", accented], heading: "\nsender,text")
     expect rows_of("table -e editions --wide inbox.csv")[1..]
       == ["Ren\u{fffd},D7BRV5,1,7,2027-01-04,working", "René,D7BRV5,1,7,2027-01-04,working"]
 
-    write_file("inbox.csv", concat([inbox, "Ren", [0xe9], sent]))
+    write_inbox("inbox.csv", ["", chat, real, "", accented, garbled], heading: "\nsender,text")
     expect run_command("resend inbox.csv")
       == refusal("inbox.csv: line 8: the sender isn't valid UTF-8")
   })
