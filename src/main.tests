@@ -8,7 +8,11 @@ import ./old_unpacker { OldUnpacker }
 import ./samples
 import ./scenes/helpers {
   commands, example_warnings, printed, refusal, row_from, rows_about, rows_of, timed_heading,
-  with_example, write_inbox,
+  with_empty_disk, with_example, write_edition, write_inbox,
+}
+import ./scenes/questions {
+  fault, fault_or_solar, group_of, pays, people, remarks, status, status_or_partial, village,
+  visited, well, well_from_zero,
 }
 
 test "resend lists the missing and the damaged parts" with scenarios {
@@ -259,38 +263,20 @@ test "a reader that goes away ends the command with 141" with scenarios {
   })
 }
 
-// The tests below are of --from, --to and --latest, and use these short editions.
-const well = `{"name": "well", "type": "number", "min": 1, "max": 999}`
-const visited = `{"name": "visited", "type": "date"}`
-const status = `{"name": "status", "type": "choice", "options": ["working", "broken"]}`
-const wide_well = `{"name": "well", "type": "number", "min": 0, "max": 40000}`
-const remarks = `{"name": "remarks", "type": "text", "max_length": 300}`
-
+// The start of a remark that fills a survey's first part.
 const loose_handle = "The handle is loose and the apron is cracked. The committee has asked the "
   + "district for a mechanic, and says that it can pay for th"
 
-fn write_edition(number: Int, questions: [Str]) {
-  listed = questions.join(", ")
-  write_file("editions/{number}.json", "\{\"edition\": {number}, \"questions\": [{listed}]}")
-}
-
-fn with_short_editions(inbox: [[u8]], scene: fn()) {
-  scenarios.run(main, autostart: false, () => {
-    write_edition(1, [well, visited, status])
-    write_edition(2, [visited, wide_well, remarks, status])
-    write_inbox("inbox.csv", inbox)
-    scene()
-  })
-}
-
 test "rates count a well once, by its latest visit in any edition" with scenarios {
-  inbox: List<[u8]> = [
-    "0700000001,WP1 D7BRV5 1/1 061Z40 J3G",
-    "0700000001,WP1 OCSRQT 1/1 071Z61 N4K",
-    "0700000002,WP2 8FYJQU 1/1 1Z2008001 LFP",
-    "0700000001,WP1 SA9JP3 1/1 071Z41 SAC",
-  ]
-  with_short_editions(inbox, () => {
+  with_empty_disk(() => {
+    write_edition(1, [well, visited, status])
+    write_edition(2, [visited, well_from_zero, remarks, status])
+    write_inbox("inbox.csv", [
+      "0700000001,WP1 D7BRV5 1/1 061Z40 J3G",
+      "0700000001,WP1 OCSRQT 1/1 071Z61 N4K",
+      "0700000002,WP2 8FYJQU 1/1 1Z2008001 LFP",
+      "0700000001,WP1 SA9JP3 1/1 071Z41 SAC",
+    ])
     expect rows_of("rates -e editions inbox.csv").has("status,1 2,broken,3,75.0,4,0,0,0")
     expect run_command("rates -e editions --latest inbox.csv") == printed([
       "question,editions,option,count,percent,answered,refused,skipped,lost",
@@ -303,14 +289,15 @@ test "rates count a well once, by its latest visit in any edition" with scenario
 }
 
 test "the latest visit borrows nothing for what it lost or refused" with scenarios {
-  cut = "0700000001,\"WP2 PQW6HE 1/2 1Z600C45{loose_handle} 1RB\""
-  inbox: List<[u8]> = [
-    cut[..],
-    "0700000001,WP1 8WE3OK 1/1 0B1YP0 9LT",
-    "0700000002,WP1 VEJZL9 1/1 021Z2* D5O",
-    "0700000002,WP1 VK5EA3 1/1 021Y70 L45",
-  ]
-  with_short_editions(inbox, () => {
+  with_empty_disk(() => {
+    write_edition(1, [well, visited, status])
+    write_edition(2, [visited, well_from_zero, remarks, status])
+    write_inbox("inbox.csv", [
+      "0700000001,\"WP2 PQW6HE 1/2 1Z600C45{loose_handle} 1RB\"",
+      "0700000001,WP1 8WE3OK 1/1 0B1YP0 9LT",
+      "0700000002,WP1 VEJZL9 1/1 021Z2* D5O",
+      "0700000002,WP1 VK5EA3 1/1 021Y70 L45",
+    ])
     expect run_command("table -e editions --latest inbox.csv") == printed([
       "sender,survey,edition,question,entry,status,value",
       "0700000001,PQW6HE,2,visited,,answered,2027-01-06",
@@ -325,16 +312,17 @@ test "the latest visit borrows nothing for what it lost or refused" with scenari
 }
 
 test "a period needs no well, and a survey that's left out is still flagged" with scenarios {
-  inbox: List<[u8]> = [
-    "0700000001,WP1 5WAZKM 1/1 *1Z51 RBB",
-    "0700000001,WP1 K1EB1I 1/1 03*1 QUC",
-    "0700000001,WP1 D5Q813 1/1 031Z20 O7V",
-    "0700000001,WP1 AO92LI 1/1 031Z30 YCZ",
-    "0700000001,WP1 90Z0L1 1/1 031Z61 68J",
-    "0700000002,WP2 36JZBG 1/1 1ZW004001 POK",
-  ]
-  with_short_editions(inbox, () => {
+  with_empty_disk(() => {
+    write_edition(1, [well, visited, status])
     write_edition(2, [status])
+    write_inbox("inbox.csv", [
+      "0700000001,WP1 5WAZKM 1/1 *1Z51 RBB",
+      "0700000001,WP1 K1EB1I 1/1 03*1 QUC",
+      "0700000001,WP1 D5Q813 1/1 031Z20 O7V",
+      "0700000001,WP1 AO92LI 1/1 031Z30 YCZ",
+      "0700000001,WP1 90Z0L1 1/1 031Z61 68J",
+      "0700000002,WP2 36JZBG 1/1 1ZW004001 POK",
+    ])
     result = run_command("rates -e editions --to 2027-01-05 inbox.csv")
     expect result.exit_code == 1
       and result.stdout.lines()[1..] == [
@@ -351,7 +339,8 @@ test "a period needs no well, and a survey that's left out is still flagged" wit
 }
 
 test "a later survey that doesn't fit its edition displaces nothing" with scenarios {
-  with_short_editions([], () => {
+  with_empty_disk(() => {
+    write_edition(1, [well, visited, status])
     write_inbox("inbox.csv", [row_from("ann", 1, "031Z20"), row_from("ann", 1, "031Z67")])
     result = run_command("table -e editions --latest inbox.csv")
     expect result.exit_code == 1 and result.stderr.contains("is left out")
@@ -394,15 +383,17 @@ test "compare and resend take none of the options" with scenarios {
 const visits_header = "well,visited,sender,survey,edition,complete,use"
 
 test "visits sorts wells as numbers, and a visit after the period makes none older" with scenarios {
-  inbox: List<[u8]> = [
-    "0700000001,WP1 AJ8A1F 1/1 091Z11 CML",
-    "0700000001,WP1 JYDLVO 1/1 091Z00 LXK",
-    "0700000002,WP2 VSPX1S 1/1 1Y600A001 NBF",
-    "0700000001,WP1 Y6ZTBY 1/1 081Y51 D8M",
-    "0700000002,WP2 BGWIUT 1/1 1Y6009000 CFU",
-    "0700000001,WP1 OM51AP 1/1 2R1Z20 QCD",
-  ]
-  with_short_editions(inbox, () => {
+  with_empty_disk(() => {
+    write_edition(1, [well, visited, status])
+    write_edition(2, [visited, well_from_zero, remarks, status])
+    write_inbox("inbox.csv", [
+      "0700000001,WP1 AJ8A1F 1/1 091Z11 CML",
+      "0700000001,WP1 JYDLVO 1/1 091Z00 LXK",
+      "0700000002,WP2 VSPX1S 1/1 1Y600A001 NBF",
+      "0700000001,WP1 Y6ZTBY 1/1 081Y51 D8M",
+      "0700000002,WP2 BGWIUT 1/1 1Y6009000 CFU",
+      "0700000001,WP1 OM51AP 1/1 2R1Z20 QCD",
+    ])
     result = run_command("visits -e editions --from 2026-12-01 --to 2026-12-31 --latest inbox.csv")
     expect result == printed([
       visits_header,
@@ -417,7 +408,9 @@ test "visits sorts wells as numbers, and a visit after the period makes none old
 }
 
 test "a repeat or a late part doesn't bring a corrected survey back" with scenarios {
-  with_short_editions([], () => {
+  with_empty_disk(() => {
+    write_edition(1, [well, visited, status])
+    write_edition(2, [visited, well_from_zero, remarks, status])
     write_inbox("tue.csv", [
       "0700000001,\"WP2 BD3BSZ 1/2 1Z500545{loose_handle} XHG\"",
       "0700000001,WP1 1PL4NQ 1/1 051Z51 F7W",
@@ -443,19 +436,21 @@ test "a repeat or a late part doesn't bring a corrected survey back" with scenar
 }
 
 test "visits says why a survey has no well or date, and lists those last" with scenarios {
-  inbox: List<[u8]> = [
-    "0700000001,WP2 DRTI80 2/2 e parts next month.1 KA6",
-    "0700000001,WP1 5WAZKM 1/1 *1Z51 RBB",
-    "0700000001,WP1 K1EB1I 1/1 03*1 QUC",
-    "0700000002,WP3 SNWLMQ 1/1 141Z41 8WP",
-    "0700000002,WP4 34GXCI 1/1 01Z3 ZR2",
-    "0700000002,WP1 D5Q813 1/1 031Z20 O7V",
-    "0700000002,WP1 NAYZ35 1/1 *1YK0 2XB",
-  ]
-  with_short_editions(inbox, () => {
+  with_empty_disk(() => {
+    write_edition(1, [well, visited, status])
+    write_edition(2, [visited, well_from_zero, remarks, status])
     write_edition(3, [`{"name": "well", "type": "text", "max_length": 20}`, visited, status])
     if_broken = well.replace("}", `, "when": [{"question": "status", "is": ["broken"]}]}`)
     write_edition(4, [status, if_broken, visited])
+    write_inbox("inbox.csv", [
+      "0700000001,WP2 DRTI80 2/2 e parts next month.1 KA6",
+      "0700000001,WP1 5WAZKM 1/1 *1Z51 RBB",
+      "0700000001,WP1 K1EB1I 1/1 03*1 QUC",
+      "0700000002,WP3 SNWLMQ 1/1 141Z41 8WP",
+      "0700000002,WP4 34GXCI 1/1 01Z3 ZR2",
+      "0700000002,WP1 D5Q813 1/1 031Z20 O7V",
+      "0700000002,WP1 NAYZ35 1/1 *1YK0 2XB",
+    ])
 
     arguments = "-e editions --from 2027-01-01 --latest inbox.csv"
     expect rows_of("visits {arguments}") == [
@@ -489,30 +484,17 @@ test "visits has the table's surveys, and no others" with scenarios {
   })
 }
 
-// The tests below are of --wide.
-const village = `{"name": "village", "type": "text", "max_length": 30}`
-const people = `{"name": "people", "type": "number", "min": 1, "max": 30}`
-
-const fault = `{"name": "fault", "type": "choice", "options": ["pump", "pipe"],`
-  + ` "when": [{"question": "status", "is": ["broken"]}]}`
-
 const two_wells: [[u8]] = [
   "0700000001,WP1 D7BRV5 1/1 061Z40 J3G",
   "0700000002,WP1 C5B9P2 1/1 071Z51* RLY",
 ]
 
-fn with_fault_editions(inbox: [[u8]], scene: fn()) {
-  with_short_editions(inbox, () => {
-    write_edition(1, [well, visited, status, fault])
-    more_faults = fault.replace(`["pump"`, `["solar", "pump"`)
-    write_edition(2, [visited, well, village, status, remarks, more_faults])
-    scene()
-  })
-}
-
 test "the wide table has a row for each survey, and no columns from an unused edition"
     with scenarios {
-  with_fault_editions(two_wells, () => {
+  with_empty_disk(() => {
+    write_edition(1, [well, visited, status, fault])
+    write_edition(2, [visited, well, village, status, remarks, fault_or_solar])
+    write_inbox("inbox.csv", two_wells)
     expect run_command("table -e editions --wide inbox.csv") == printed([
       "sender,survey,edition,well,visited,status,fault",
       "0700000001,D7BRV5,1,7,2027-01-04,working,skipped",
@@ -522,12 +504,14 @@ test "the wide table has a row for each survey, and no columns from an unused ed
 }
 
 test "editions share a column by its name, and the lowest one sets the order" with scenarios {
-  inbox: List<[u8]> = [
-    "0700000002,WP2 0G5D6O 1/1 1Z5088Kaloleni1001 UXK",
-    "0700000001,WP1 7U0COU 1/1 061Z410 O4Y",
-    "0700000002,WP2 MNBZW2 1/1 1Z609*00ENew rod fitted TC6",
-  ]
-  with_fault_editions(inbox, () => {
+  with_empty_disk(() => {
+    write_edition(1, [well, visited, status, fault])
+    write_edition(2, [visited, well, village, status, remarks, fault_or_solar])
+    write_inbox("inbox.csv", [
+      "0700000002,WP2 0G5D6O 1/1 1Z5088Kaloleni1001 UXK",
+      "0700000001,WP1 7U0COU 1/1 061Z410 O4Y",
+      "0700000002,WP2 MNBZW2 1/1 1Z609*00ENew rod fitted TC6",
+    ])
     expect run_command("table -e editions --wide inbox.csv") == printed([
       "sender,survey,edition,well,visited,status,fault,village,remarks",
       "0700000002,0G5D6O,2,9,2027-01-05,broken,pump,Kaloleni,",
@@ -538,11 +522,13 @@ test "editions share a column by its name, and the lowest one sets the order" wi
 }
 
 test "a partial survey's row says what's lost" with scenarios {
-  queue = "The queue starts before dawn. ".repeat(4)
-  first = "0700000001,WP2 U4DV52 1/2 1Z4068Kaloleni14H{queue}T N0Q"
-  second = "0700000001,WP2 NP9KEH 1/2 1Z5076Mwembe04H{queue}The GUY"
-  third = "0700000002,WP2 ECHHI4 2/2  caretaker has gone to town for parts. Z80"
-  with_fault_editions([first[..], second[..], third], () => {
+  with_empty_disk(() => {
+    write_edition(2, [visited, well, village, status, remarks, fault_or_solar])
+    queue = "The queue starts before dawn. ".repeat(4)
+    first = "0700000001,WP2 U4DV52 1/2 1Z4068Kaloleni14H{queue}T N0Q"
+    second = "0700000001,WP2 NP9KEH 1/2 1Z5076Mwembe04H{queue}The GUY"
+    third = "0700000002,WP2 ECHHI4 2/2  caretaker has gone to town for parts. Z80"
+    write_inbox("inbox.csv", [first, second, third])
     expect run_command("table -e editions --wide inbox.csv") == printed([
       "sender,survey,edition,visited,well,village,status,remarks,fault",
       "0700000001,U4DV52,2,2027-01-04,7,Kaloleni,broken,lost,lost",
@@ -553,19 +539,18 @@ test "a partial survey's row says what's lost" with scenarios {
 }
 
 test "a group has one column, and its questions fill none" with scenarios {
-  inbox: List<[u8]> = [
-    "0700000002,WP10 K9NVS9 1/1 0BO4K-121P SPP",
-    "0700000001,WP3 5M0B47 1/1 062351 2AD",
-    "0700000001,WP3 2Q7AIF 1/1 0700 GBG",
-    "0700000001,WP3 DKG3RL 1/1 08*0 FY2",
-  ]
-  with_short_editions(inbox, () => {
-    households = `{"name": "households", "type": "group", "max": 5, "questions": [` + people + "]}"
-    write_edition(3, [well, households[..], status])
+  with_empty_disk(() => {
+    write_edition(3, [well, group_of("households", [people], max: 5), status])
     write_edition(10, [
       `{"name": "people", "type": "number", "min": 0, "max": 5000}`,
       `{"name": "well", "type": "text", "max_length": 10}`,
       `{"name": "households", "type": "number", "min": 0, "max": 999}`,
+    ])
+    write_inbox("inbox.csv", [
+      "0700000002,WP10 K9NVS9 1/1 0BO4K-121P SPP",
+      "0700000001,WP3 5M0B47 1/1 062351 2AD",
+      "0700000001,WP3 2Q7AIF 1/1 0700 GBG",
+      "0700000001,WP3 DKG3RL 1/1 08*0 FY2",
     ])
     expect run_command("table -e editions --wide inbox.csv") == printed([
       "sender,survey,edition,well,households,status,people",
@@ -578,13 +563,15 @@ test "a group has one column, and its questions fill none" with scenarios {
 }
 
 test "a survey that isn't counted adds no row and no column" with scenarios {
-  inbox: List<[u8]> = [
-    "0700000001,WP2 HW1WMB 1/1 1Z2068Kaloleni1000 4JG",
-    "0700000001,WP1 9TZMVC 1/1 071Z311 14R",
-    "0700000002,WP1 87XNWZ 1/1 061Z60 42W",
-    "0700000002,WP1 DKG3RL 1/1 08*0 PA5",
-  ]
-  with_fault_editions(inbox, () => {
+  with_empty_disk(() => {
+    write_edition(1, [well, visited, status, fault])
+    write_edition(2, [visited, well, village, status, remarks, fault_or_solar])
+    write_inbox("inbox.csv", [
+      "0700000001,WP2 HW1WMB 1/1 1Z2068Kaloleni1000 4JG",
+      "0700000001,WP1 9TZMVC 1/1 071Z311 14R",
+      "0700000002,WP1 87XNWZ 1/1 061Z60 42W",
+      "0700000002,WP1 DKG3RL 1/1 08*0 PA5",
+    ])
     expect run_command("table -e editions --wide --latest inbox.csv") == CommandResult {
       ..printed([
         "sender,survey,edition,well,visited,status,fault",
@@ -597,14 +584,19 @@ test "a survey that isn't counted adds no row and no column" with scenarios {
 }
 
 test "with no surveys to show, the heading has three columns" with scenarios {
-  with_fault_editions(two_wells, () => {
+  with_empty_disk(() => {
+    write_edition(1, [well, visited, status, fault])
+    write_edition(2, [visited, well, village, status, remarks, fault_or_solar])
+    write_inbox("inbox.csv", two_wells)
     expect run_command("table -e editions --wide --from 2027-02-01 inbox.csv")
       == printed(["sender,survey,edition"])
   })
 }
 
 test "the wide table flags a survey that's left out, as the long one does" with scenarios {
-  with_fault_editions(["0700000001,WP3 28SO1S 1/1 0600 YXA", two_wells[1]], () => {
+  with_empty_disk(() => {
+    write_edition(1, [well, visited, status, fault])
+    write_inbox("inbox.csv", ["0700000001,WP3 28SO1S 1/1 0600 YXA", two_wells[1]])
     result = run_command("table -e editions --wide inbox.csv")
     expect result.exit_code == 1 and result.stderr.contains("left out")
     expect result.stderr == run_command("table -e editions inbox.csv").stderr
@@ -616,7 +608,9 @@ test "the wide table flags a survey that's left out, as the long one does" with 
 }
 
 test "only table takes --wide" with scenarios {
-  with_fault_editions(two_wells, () => {
+  with_empty_disk(() => {
+    write_edition(1, [well, visited, status, fault])
+    write_inbox("inbox.csv", two_wells)
     command = each(commands.filter(other => not other.starts_with("table")))
     result = run_command("{command} --wide inbox.csv")
     expect result.exit_code == 2 and result.stdout.is_empty()
@@ -630,9 +624,9 @@ fn wide_cells() -> List<List<Text>> {
 }
 
 test "in the wide table, neither a text nor an option can pass for a status" with scenarios {
-  with_short_editions([], () => {
+  with_empty_disk(() => {
     word = each("refused", "skipped", "lost")
-    write_edition(1, [village, status.replace("broken", word)[..]])
+    write_edition(1, [village, status.replace("broken", word)])
     packed = "{word.size}{word}1"
     write_inbox("inbox.csv", [row_from("ann", 1, packed), row_from("ann", 1, "**")])
     expect wide_cells()[1..] == [["\"{word}\"", "\"{word}\""], ["refused", "refused"]]
@@ -640,16 +634,16 @@ test "in the wide table, neither a text nor an option can pass for a status" wit
 }
 
 test "nor can one that differs from a status in its case, spaces or quotes" with scenarios {
-  inbox: List<[u8]> = [
-    "0700000001,WP1 0PMBJV 1/1 104Lost Y6S",
-    "0700000001,WP1 JPYN7Z 1/1 205lost  XLD",
-    "0700000001,WP1 30ES0D 1/1 308 REFUSED G9Q",
-    "0700000001,WP1 SPPSG9 1/1 008Lost key AM8",
-    "0700000001,WP1 JCLCS1 1/1 *04lost PO3",
-  ]
-  with_short_editions(inbox, () => {
+  with_empty_disk(() => {
     key = `{"name": "key", "type": "choice", "options": ["kept", "lost", "\"lost\"", "Skipped"]}`
     write_edition(1, [key, remarks])
+    write_inbox("inbox.csv", [
+      "0700000001,WP1 0PMBJV 1/1 104Lost Y6S",
+      "0700000001,WP1 JPYN7Z 1/1 205lost  XLD",
+      "0700000001,WP1 30ES0D 1/1 308 REFUSED G9Q",
+      "0700000001,WP1 SPPSG9 1/1 008Lost key AM8",
+      "0700000001,WP1 JCLCS1 1/1 *04lost PO3",
+    ])
     expect run_command("table -e editions --wide inbox.csv") == printed([
       "sender,survey,edition,key,remarks",
       `0700000001,0PMBJV,1,"""lost""","""Lost"""`,
@@ -662,7 +656,7 @@ test "nor can one that differs from a status in its case, spaces or quotes" with
 }
 
 test "any other text is as the long table gives it, and can't run as a formula" with scenarios {
-  with_short_editions([], () => {
+  with_empty_disk(() => {
     write_edition(1, [village])
     write_inbox("inbox.csv", [
       row_from("ann", 1, "5Lost."),
@@ -677,8 +671,9 @@ test "any other text is as the long table gives it, and can't run as a formula" 
 }
 
 test "a question that's named like one of the first three columns has its own" with scenarios {
-  with_short_editions([two_wells[0]], () => {
-    write_edition(1, [well.replace("well", "edition")[..], visited, status])
+  with_empty_disk(() => {
+    write_edition(1, [well.replace("well", "edition"), visited, status])
+    write_inbox("inbox.csv", [two_wells[0]])
     expect run_command("table -e editions --wide inbox.csv") == printed([
       "sender,survey,edition,edition,visited,status",
       "0700000001,D7BRV5,1,7,2027-01-04,working",
@@ -686,23 +681,16 @@ test "a question that's named like one of the first three columns has its own" w
   })
 }
 
-// The tests below are of the order in which the rows are taken.
-fn with_three_statuses(scene: fn()) {
-  with_short_editions([], () => {
-    write_edition(1, [well, visited, status.replace(`"broken"`, `"partial", "broken"`)[..]])
-    scene()
-  })
-}
-
 test "a correction stands even if the newest message is listed first" with scenarios {
-  with_three_statuses(() => {
+  with_empty_disk(() => {
+    write_edition(1, [well, visited, status_or_partial])
     write_inbox(
       "inbox.csv",
       [
         "2027-01-04T15:00,0700000001,WP1 OKO6RR 1/1 061Z41 ZA6",
         "2027-01-04T09:00,0700000001,WP1 D7BRV5 1/1 061Z40 J3G",
       ],
-      timed_heading,
+      heading: timed_heading,
     )
     expect run_command("visits -e editions --latest inbox.csv") == printed([
       visits_header,
@@ -713,7 +701,8 @@ test "a correction stands even if the newest message is listed first" with scena
 }
 
 test "rows are ordered across inboxes, and equal times keep their order" with scenarios {
-  with_three_statuses(() => {
+  with_empty_disk(() => {
+    write_edition(1, [well, visited, status_or_partial])
     write_inbox(
       "new.csv",
       [
@@ -721,7 +710,7 @@ test "rows are ordered across inboxes, and equal times keep their order" with sc
         "2027-01-04 15:00:30,0700000001,WP1 HPRU2L 1/1 061Z42 62P",
         "2027-01-04 15:00:00,0700000002,WP1 59EJ4X 1/1 071Z40 8Z8",
       ],
-      timed_heading,
+      heading: timed_heading,
     )
     write_inbox(
       "old.csv",
@@ -730,7 +719,7 @@ test "rows are ordered across inboxes, and equal times keep their order" with sc
         "2027-01-04T09:00,0700000001,WP1 D7BRV5 1/1 061Z40 J3G",
         "2027-01-04T08:00,0700000001,WP1 44VLIO 1/1 081Z40 E46",
       ],
-      timed_heading,
+      heading: timed_heading,
     )
     expect run_command("table -e editions --wide --latest new.csv old.csv") == printed([
       "sender,survey,edition,well,visited,status",
@@ -742,7 +731,8 @@ test "rows are ordered across inboxes, and equal times keep their order" with sc
 }
 
 test "rows without a time come last, with no warning" with scenarios {
-  with_three_statuses(() => {
+  with_empty_disk(() => {
+    write_edition(1, [well, visited, status_or_partial])
     write_inbox("typed.csv", ["0700000001,WP1 HPRU2L 1/1 061Z42 62P"])
     write_inbox(
       "inbox.csv",
@@ -752,7 +742,7 @@ test "rows without a time come last, with no warning" with scenarios {
         "2027-03-01T09:00,0700000002,WP1 59EJ4X 1/1 071Z40 8Z8",
         "2027-01-04T09:00,0700000001,WP1 D7BRV5 1/1 061Z40 J3G",
       ],
-      timed_heading,
+      heading: timed_heading,
     )
     expect run_command("visits -e editions --latest typed.csv inbox.csv") == printed([
       visits_header,
@@ -805,10 +795,12 @@ test "every report takes the rows in the order received" (
   first: List<(Stamp, Sent)>,
   second: List<(Stamp, Sent)>,
 ) with scenarios {
-  with_three_statuses(() => {
+  with_empty_disk(() => {
+    write_edition(1, [well, visited, status_or_partial])
+    write_edition(2, [visited, well_from_zero, remarks, status])
     for (name, rows) in [("first.csv", first), ("second.csv", second)] {
       lines = rows.map(((stamp, sent)) => "{stamp.cell},{sent.row}")
-      write_inbox(name, lines.map(line => line.bytes), timed_heading)
+      write_inbox(name, lines.map(line => line.bytes), heading: timed_heading)
     }
 
     var in_order = List<[u8]>()
@@ -826,16 +818,16 @@ test "every report takes the rows in the order received" (
 }
 
 test "a warning names its message's own file and line, whenever that came" with scenarios {
-  with_three_statuses(() => {
+  with_empty_disk(() => {
     write_inbox(
       "new.csv",
       ["2027-01-05T09:00,ann,Hello", "2027-01-05T08:00,{Sent.working.row}"],
-      timed_heading,
+      heading: timed_heading,
     )
     write_inbox(
       "old.csv",
       ["2027-01-04T09:00,{Sent.working.row}", "2027-01-04T08:00,{Sent.damaged.row}"],
-      timed_heading,
+      heading: timed_heading,
     )
     expect run_command("resend new.csv old.csv").stderr.lines() == [
       "wellsurvey: new.csv: line 2: the message isn't part of a survey",
@@ -844,19 +836,16 @@ test "a warning names its message's own file and line, whenever that came" with 
   })
 }
 
-// The tests below are of which questions `rates` pools.
-const pays = `{"name": "pays", "type": "choice", "options": ["no", "yes"]}`
 const rates_header = "question,editions,option,count,percent,answered,refused,skipped,lost"
 
-fn group_json(name: Str, questions: [Str]) -> Text {
-  "\{\"name\": \"{name}\", \"type\": \"group\", \"max\": 9, \"questions\": [{questions.join(", ")}]}"
-}
-
 test "rates don't add households to wells" with scenarios {
-  inbox: List<[u8]> = ["0700000001,WP1 VM38N0 1/1 3111 XBY", "0700000002,WP2 VXTRTT 1/1 0 U6K"]
-  with_short_editions(inbox, () => {
-    write_edition(1, [group_json("households", [pays])])
+  with_empty_disk(() => {
+    write_edition(1, [group_of("households", [pays])])
     write_edition(2, [pays])
+    write_inbox("inbox.csv", [
+      "0700000001,WP1 VM38N0 1/1 3111 XBY",
+      "0700000002,WP2 VXTRTT 1/1 0 U6K",
+    ])
     expect run_command("rates -e editions inbox.csv") == printed([
       rates_header,
       "households,1,,,,1,0,0,0",
@@ -869,17 +858,17 @@ test "rates don't add households to wells" with scenarios {
 }
 
 test "rates pool groups of the same name, whatever their tests, and no others" with scenarios {
-  inbox: List<[u8]> = [
-    "0700000001,WP4 9T13FB 1/1 2200 HRI",
-    "0700000001,WP3 NX65GL 1/1 201 Q92",
-    "0700000002,WP1 VM38N0 1/1 3111 XBY",
-  ]
-  with_short_editions(inbox, () => {
+  with_empty_disk(() => {
     any_people = `{"name": "people", "type": "number", "min": 0, "max": 30}`
     if_lived_in = pays.replace("}", `, "when": [{"question": "people", "at_least": 1}]}`)
-    write_edition(1, [group_json("households", [pays])])
-    write_edition(3, [group_json("shops", [pays])])
-    write_edition(4, [group_json("households", [any_people, if_lived_in[..]])])
+    write_edition(1, [group_of("households", [pays])])
+    write_edition(3, [group_of("shops", [pays])])
+    write_edition(4, [group_of("households", [any_people, if_lived_in])])
+    write_inbox("inbox.csv", [
+      "0700000001,WP4 9T13FB 1/1 2200 HRI",
+      "0700000001,WP3 NX65GL 1/1 201 Q92",
+      "0700000002,WP1 VM38N0 1/1 3111 XBY",
+    ])
     expect run_command("rates -e editions inbox.csv") == printed([
       rates_header,
       "households,1 4,,,,2,0,0,0",
@@ -899,7 +888,8 @@ fn conflict_warning(file: Str, line: Int, part: Int, code: Str) -> Text {
 }
 
 test "each message in a conflict is named" with scenarios {
-  with_three_statuses(() => {
+  with_empty_disk(() => {
+    write_edition(1, [well, visited, status_or_partial])
     write_inbox("inbox.csv", [
       "0700000001,WP1 D7BRV5 1/1 061Z40 J3G",
       "0700000002,WP1 SA9JP3 1/1 071Z41 SAC",
@@ -918,7 +908,8 @@ test "each message in a conflict is named" with scenarios {
 }
 
 test "a part that doesn't give its survey's code is named too" with scenarios {
-  with_three_statuses(() => {
+  with_empty_disk(() => {
+    write_edition(1, [well, visited, status_or_partial])
     write_inbox("first.csv", ["0700000002,WP1 SA9JP3 1/1 071Z41 SAC"])
     write_inbox("second.csv", ["0700000001,WP1 D7BRV5 1/1 061Z42 KXS"])
     expect run_command("resend first.csv second.csv") == CommandResult {
@@ -964,7 +955,7 @@ test "each row whose part is set aside is named once, and no other row is" (
     var expected = ""
     for (name, rows) in [("first.csv", first), ("second.csv", second)] {
       lines = rows.map(((stamp, sent)) => "{stamp.cell},{sent.row()}")
-      write_inbox(name, lines.map(line => line.bytes), timed_heading)
+      write_inbox(name, lines.map(line => line.bytes), heading: timed_heading)
       for at, (_, sent) in rows {
         if sent.fate is :cut {
           expected.add("wellsurvey: {name}: line {at + 2}: the message is damaged\n")
@@ -983,7 +974,8 @@ test "each row whose part is set aside is named once, and no other row is" (
 
 // The tests below are of inboxes that aren't UTF-8.
 test "two senders in Latin-1 stop the command, and don't become one" with scenarios {
-  with_three_statuses(() => {
+  with_empty_disk(() => {
+    write_edition(1, [well, visited, status_or_partial])
     sent = ",WP1 D7BRV5 1/1 061Z40 J3G"
     write_inbox("inbox.csv", [concat(["Ren", [0xe9], sent]), concat(["Ren", [0xe8], sent])])
     expect run_command("{each(commands)} inbox.csv")
@@ -1051,7 +1043,8 @@ test "a survey's sender is kept byte for byte, or else the command stops at its 
 }
 
 test "only stray bytes in a survey's own sender stop the command" with scenarios {
-  with_three_statuses(() => {
+  with_empty_disk(() => {
+    write_edition(1, [well, visited, status_or_partial])
     sent = ",WP1 D7BRV5 1/1 061Z40 J3G"
     (chat, garbled) = (concat(["Ren", [0xe9], ",Hello"]), concat(["Ren", [0xe9], sent]))
     (real, accented) = ("Ren\u{fffd}{sent}", "René{sent}")

@@ -1,5 +1,5 @@
 // What the tests share that run the real main on a simulated machine.
-import server/scenarios { CommandResult, run_command, write_file }
+import server/scenarios { CommandResult, read_file, run_command, write_file }
 import ../main
 import ../message
 import ../samples
@@ -21,6 +21,15 @@ pub fn with_example(scene: fn()) {
     ],
     scene,
   )
+}
+
+pub fn with_empty_disk(scene: fn()) { scenarios.run(main.main, autostart: false, scene) }
+
+// A test writes each of its editions once, so that it's plain which one a survey is read with.
+pub fn write_edition(number: Int, questions: [Text]) {
+  name = "editions/{number}.json"
+  expect read_file(name) is none
+  write_file(name, "\{\"edition\": {number}, \"questions\": [{questions.join(", ")}]}")
 }
 
 pub const timed_heading = "received,sender,text"
