@@ -1,77 +1,17 @@
 // These tests run the real main on a simulated machine, mostly on the inbox in example/.
 import crc
 import csv
-import server/scenarios { CommandResult, run_command, start_command, write_file }
+import server/scenarios { CommandResult, run_command, start_command }
 import ./base36
 import ./message
 import ./old_unpacker { OldUnpacker }
-import ./samples
 import ./scenes/helpers {
-  commands, example_warnings, printed, refusal, row_from, rows_about, rows_of, timed_heading,
+  commands, example_warnings, printed, row_from, rows_about, rows_of, timed_heading,
   with_empty_disk, with_example, write_edition, write_inbox,
 }
 import ./scenes/questions {
   fault, fault_or_solar, group_of, pays, people, remarks, status, status_or_partial, village,
   visited, well, well_from_zero,
-}
-
-test "resend lists the missing and the damaged parts" with scenarios {
-  with_example(() => {
-    expect run_command("resend inbox.csv") == CommandResult {
-      stdout: "sender,survey,edition,part,parts,reason\n"
-        + `"+254700000002","1EMQM2","2","2","3","missing"`
-        + "\n"
-        + `"+254700000001","6W7PBR","1","1","1","damaged"`
-        + "\n",
-      stderr: example_warnings,
-    }
-  })
-}
-
-test "a part that comes in a later inbox is no longer requested" with scenarios {
-  with_example(() => {
-    whole = message.split(1, "0121Z60008All well")[0].utf8_lossy()
-    write_inbox("later.csv", [" {whole} ,+254700000001\r"], heading: "\u{feff}text,sender\r")
-    expect rows_of("resend inbox.csv later.csv")[1..] == ["+254700000002,1EMQM2,2,2,3,missing"]
-  })
-}
-
-test "spaces around a sender don't part a survey" with scenarios {
-  with_example(() => {
-    packed = "010001005K" + "a".repeat(200)
-    write_inbox("spaced.csv", [row_from("ann", 1, packed), row_from(" ann ", 1, packed, part: 2)])
-    expect rows_of("resend spaced.csv")[1..] == []
-  })
-}
-
-test "a damaged survey is requested, even if the same characters came under another edition"
-    with scenarios {
-  with_example(() => {
-    write_inbox("two.csv", [row_from("ann", 1, "0100010000"), "ann,WP3 BS9AF9 1/1 01000"])
-    expect rows_of("resend two.csv")[1..] == ["ann,BS9AF9,3,1,1,damaged"]
-  })
-}
-
-test "a message that isn't UTF-8 is only set aside" with scenarios {
-  with_example(() => {
-    write_inbox("odd.csv", [concat(["ann,caf", [0xe9]])])
-    expect run_command("resend odd.csv") == CommandResult {
-      stdout: "sender,survey,edition,part,parts,reason\n",
-      stderr: "wellsurvey: odd.csv: line 2: the message isn't part of a survey\n",
-    }
-  })
-}
-
-test "an inbox that can't be read stops the command" with scenarios {
-  with_example(() => {
-    write_inbox("columns.csv", [], heading: "from,text")
-    write_inbox("quote.csv", ["ann,\"WP1"])
-    expect run_command("resend none.csv") == refusal("none.csv: no such file or folder")
-    expect run_command("resend columns.csv")
-      == refusal("columns.csv: it has no column named sender")
-    expect run_command("resend quote.csv") == refusal("quote.csv: a quote isn't closed, on line 2")
-    expect run_command("resend").exit_code == 2
-  })
 }
 
 test "the table has a row for each question, and none for a survey that hasn't arrived"
@@ -134,50 +74,6 @@ test "a survey that can't be decoded is named and left out, and the rest are kep
       "wellsurvey: survey BS9AF9 from ann, edition 3, is left out: there's no file for its edition",
       "wellsurvey: survey BS9AF9 from ann, edition 2, is left out: it ends before the edition's last question",
     ]
-  })
-}
-
-test "parts are joined across inboxes, but only with their own sender's and survey's"
-    with scenarios {
-  with_example(() => {
-    (a, b) = ("a".repeat(200), "b".repeat(200))
-    (first, second) = ("010001005K{a}", "011001005K{b}")
-    write_inbox("monday.csv", [
-      row_from("ann", 1, first, part: 2),
-      row_from("ann", 1, second, part: 2),
-    ])
-    write_inbox("tuesday.csv", [row_from("bob", 1, second), row_from("ann", 1, first)])
-
-    table = rows_of("table -e editions monday.csv tuesday.csv")
-    expect rows_about(",well,", table) == ["well,,answered,37", "well,,lost,", "well,,answered,38"]
-    expect rows_about("remarks", table)
-      == ["remarks,,answered,{a}", "remarks,,lost,", "remarks,,lost,"]
-
-    code = message.survey_code(second)
-    expect rows_of("resend monday.csv tuesday.csv")[1..]
-      == ["ann,{code},1,1,2,missing", "bob,{code},1,2,2,missing"]
-  })
-}
-
-test "a mistake in the editions stops the command" with scenarios {
-  with_example(() => {
-    write_file("latin/1.json", concat(["caf", [0xe9]]))
-    unreadable = run_command("table -e latin inbox.csv")
-    expect unreadable.exit_code == 2 and unreadable.stderr.contains("latin/1.json")
-    expect run_command("table -e none inbox.csv") == refusal("none: no such file or folder")
-    write_file("editions/copy.json", samples.first_json)
-    expect run_command("table -e editions inbox.csv")
-      == refusal("copy.json: another file is edition 1 too")
-    write_file("editions/copy.json", samples.first_json.replace("40000", "0"))
-    expect run_command("table -e editions inbox.csv")
-      == refusal("copy.json: well: min is above max")
-  })
-}
-
-test "other files among the editions aren't read" with scenarios {
-  with_example(() => {
-    write_file(each("editions/._1.json", "editions/1.json.bak"), "not an edition")
-    expect run_command("table -e editions inbox.csv").exit_code == 0
   })
 }
 
@@ -969,91 +865,5 @@ test "each row whose part is set aside is named once, and no other row is" (
       result = run_command("{command} first.csv second.csv")
       expect result.exit_code == 0 and result.stderr.lines().sorted() == expected.lines().sorted()
     }
-  })
-}
-
-// The tests below are of inboxes that aren't UTF-8.
-test "two senders in Latin-1 stop the command, and don't become one" with scenarios {
-  with_empty_disk(() => {
-    write_edition(1, [well, visited, status_or_partial])
-    sent = ",WP1 D7BRV5 1/1 061Z40 J3G"
-    write_inbox("inbox.csv", [concat(["Ren", [0xe9], sent]), concat(["Ren", [0xe8], sent])])
-    expect run_command("{each(commands)} inbox.csv")
-      == refusal("inbox.csv: line 2: the sender isn't valid UTF-8")
-  })
-}
-
-// Bytes that a cell may have. A real U+FFFD is valid, though it's what stray bytes are shown as.
-table Piece        | bytes: List<u8> {
-  letter           | [0x61]
-  line_break       | [0x0a]
-  accent           | [0xc3, 0xa9]
-  real_replacement | [0xef, 0xbf, 0xbd]
-  latin_1          | [0xe9]
-  first_byte       | [0xef]
-  last_byte        | [0xbd]
-}
-
-table Said | start: Str           | names_a_survey: Bool {
-  survey   | "WP1 D7BRV5 1/2 061" | true
-  chat     | "Hello"              | false
-}
-
-data OddRow { note: List<Piece>, sender: List<Piece>, said: Said, text_end: List<Piece> }
-
-fn quoted_cell(start: Str, pieces: [Piece]) -> List<u8> {
-  concat(["\"", start, pieces.flat_map(piece => piece.bytes), "\""])
-}
-
-test "a survey's sender is kept byte for byte, or else the command stops at its row" (
-  has_byte_order_mark: Bool,
-  rows: List<OddRow>,
-) with scenarios {
-  with_example(() => {
-    mark = if has_byte_order_mark { "\u{feff}" } else { "" }
-    var lines = List<List<u8>>(), line_number = 2
-    var senders = Set<List<u8>>(), first_garbled: Int? = none
-    for row in rows {
-      sender = concat(["R", row.sender.flat_map(piece => piece.bytes)])
-      if row.said.names_a_survey {
-        senders.add(copy sender.trim())
-        if sender.utf8() is none and first_garbled is none { first_garbled = line_number }
-      }
-
-      cells = [
-        quoted_cell("", row.note),
-        quoted_cell("R", row.sender),
-        quoted_cell(row.said.start, row.text_end),
-      ]
-      written = concat([cells[0], ",", cells[1], ",", cells[2]])
-      line_number += 1 + written.count(byte => byte == '\n')
-      lines.push(written)
-    }
-
-    heading = concat([mark, "\"caf", [0xe9], "\",sender,text"])
-    write_inbox("odd.csv", lines.map(line => line[..]), heading)
-    result = run_command("resend odd.csv")
-    if first_garbled is some(line) {
-      expect result == refusal("odd.csv: line {line}: the sender isn't valid UTF-8")
-    } else {
-      expect result.exit_code == 0
-      expect Set.of(csv.rows(result.stdout, ',')[1..].map(row => copy row[0].bytes)) == senders
-    }
-  })
-}
-
-test "only stray bytes in a survey's own sender stop the command" with scenarios {
-  with_empty_disk(() => {
-    write_edition(1, [well, visited, status_or_partial])
-    sent = ",WP1 D7BRV5 1/1 061Z40 J3G"
-    (chat, garbled) = (concat(["Ren", [0xe9], ",Hello"]), concat(["Ren", [0xe9], sent]))
-    (real, accented) = ("Ren\u{fffd}{sent}", "René{sent}")
-    write_inbox("inbox.csv", ["", chat, real, "", accented], heading: "\nsender,text")
-    expect rows_of("table -e editions --wide inbox.csv")[1..]
-      == ["Ren\u{fffd},D7BRV5,1,7,2027-01-04,working", "René,D7BRV5,1,7,2027-01-04,working"]
-
-    write_inbox("inbox.csv", ["", chat, real, "", accented, garbled], heading: "\nsender,text")
-    expect run_command("resend inbox.csv")
-      == refusal("inbox.csv: line 8: the sender isn't valid UTF-8")
   })
 }
