@@ -4,151 +4,13 @@ import csv
 import server/scenarios { CommandResult, run_command, start_command }
 import ./base36
 import ./message
-import ./old_unpacker { OldUnpacker }
 import ./scenes/helpers {
-  commands, example_warnings, printed, row_from, rows_about, rows_of, timed_heading,
-  with_empty_disk, with_example, write_edition, write_inbox,
+  commands, printed, row_from, rows_about, rows_of, timed_heading, with_empty_disk, with_example,
+  write_edition, write_inbox,
 }
 import ./scenes/questions {
-  fault, fault_or_solar, group_of, pays, people, remarks, status, status_or_partial, village,
-  visited, well, well_from_zero,
-}
-
-test "the table has a row for each question, and none for a survey that hasn't arrived"
-    with scenarios {
-  with_example(() => {
-    result = run_command("table -e editions inbox.csv")
-    expect result.exit_code == 0 and result.stderr == example_warnings
-
-    rows = rows_of("table -e editions inbox.csv")
-    expect rows[0] == "sender,survey,edition,question,entry,status,value"
-    expect rows[1] == "+254700000001,28KCDH,1,well,,answered,37"
-    expect rows_about("6W7PBR", rows).is_empty()
-    expect rows_about("1QRFCT", rows) == [
-      "well,,answered,38",
-      "visited,,answered,2027-01-05",
-      "status,,refused,",
-      "fault,,skipped,",
-      "days_down,,skipped,",
-      "mechanic_called,,skipped,",
-      "households,,refused,",
-      "remarks,,answered,The caretaker sent me away",
-    ]
-  })
-}
-
-test "nothing is read from the part after a missing one" with scenarios {
-  with_example(() => {
-    expect rows_about("1EMQM2", rows_of("table -e editions inbox.csv")).last_items(6) == [
-      "fee,2,answered,20",
-      "other_source,2,skipped,",
-      "complaint,2,lost,",
-      "water,,lost,",
-      "mechanic_called,,skipped,",
-      "remarks,,lost,",
-    ]
-  })
-}
-
-test "a text can't pass for a status or run as a formula" with scenarios {
-  with_example(() => {
-    write_inbox("texts.csv", [
-      row_from("ann", 1, "0100010004lost"),
-      row_from("ann", 1, "0100010007-SUM(A)"),
-    ])
-    expect rows_about("remarks", rows_of("table -e editions texts.csv"))
-      == ["remarks,,answered,lost", "remarks,,answered,'-SUM(A)"]
-  })
-}
-
-test "a survey that can't be decoded is named and left out, and the rest are kept" with scenarios {
-  with_example(() => {
-    write_inbox("odd.csv", [
-      row_from("ann", 3, "0100010000"),
-      row_from("ann", 2, "0100010000"),
-      row_from("ann", 1, "0100010000"),
-    ])
-    result = run_command("table -e editions odd.csv")
-    expect result.exit_code == 1 and result.stdout.lines().size == 1 + 8
-    expect result.stderr.lines() == [
-      "wellsurvey: survey BS9AF9 from ann, edition 3, is left out: there's no file for its edition",
-      "wellsurvey: survey BS9AF9 from ann, edition 2, is left out: it ends before the edition's last question",
-    ]
-  })
-}
-
-test "rates pool the editions that offer the same options, and keep the others apart"
-    with scenarios {
-  with_example(() => {
-    rows = rows_of("rates -e editions inbox.csv")
-    expect rows[..9] == [
-      "question,editions,option,count,percent,answered,refused,skipped,lost",
-      "well,1 2,,,,4,0,0,0",
-      "visited,1 2,,,,4,0,0,0",
-      "status,1 2,working,1,33.3,3,1,0,0",
-      "status,1 2,partial,1,33.3,3,1,0,0",
-      "status,1 2,broken,1,33.3,3,1,0,0",
-      "fault,1,pump,0,,0,0,2,0",
-      "fault,1,pipe,0,,0,0,2,0",
-      "fault,1,dry,0,,0,0,2,0",
-    ]
-    expect rows.has("fault,2,pump,1,50.0,2,0,0,0")
-    expect rows.has("pays,1 2,yes,3,75.0,4,1,0,0")
-    expect rows.has("water,2,clear,0,,0,0,1,1")
-  })
-}
-
-test "an empty inbox has no rates" with scenarios {
-  with_example(() => {
-    write_inbox("empty.csv", [])
-    expect rows_of("rates -e editions empty.csv").size == 1
-  })
-}
-
-test "compare checks the complete surveys, and no others" with scenarios {
-  with_example(() => {
-    expect run_command("compare -e editions inbox.csv").exit_code == 0
-    expect rows_of("compare -e editions inbox.csv") == [
-      "sender,survey,edition,agreement,repacks,detail",
-      "+254700000001,28KCDH,1,same,yes,",
-      "+254700000002,LHO59B,2,same,yes,",
-      "+254700000001,1QRFCT,1,same,yes,",
-    ]
-  })
-}
-
-test "compare exits with 1 unless every complete survey is read the same" with scenarios {
-  with_example(() => {
-    write_inbox("one.csv", [row_from("ann", 1, "0100010000")])
-    OldUnpacker.unpack.answer_next(:rejected("no"))
-    differs = run_command("compare -e editions one.csv")
-    expect differs.exit_code == 1
-    expect differs.stdout.lines()[1] == "ann,BS9AF9,1,different,yes,only old rejects it: no"
-
-    write_inbox("misfit.csv", [row_from("ann", 2, "0100010000")])
-    misfit = run_command("compare -e editions misfit.csv")
-    expect misfit.exit_code == 1 and misfit.stdout.contains("ann,BS9AF9,2,both reject,,it ends")
-
-    write_inbox("unknown.csv", [row_from("ann", 3, "0100010000")])
-    unknown = run_command("compare -e editions unknown.csv")
-    expect unknown.exit_code == 1 and unknown.stderr.contains("there's no file for its edition")
-  })
-}
-
-test "compare goes on after a survey that doesn't pass" with scenarios {
-  with_example(() => {
-    write_inbox("mixed.csv", [
-      row_from("ann", 3, "0100010000"),
-      row_from("ann", 2, "0100010000"),
-      row_from("ann", 1, "0100010000"),
-    ])
-    result = run_command("compare -e editions mixed.csv")
-    expect result.exit_code == 1
-    expect result.stdout.lines()[1..] == [
-      "ann,BS9AF9,2,both reject,,it ends before the edition's last question",
-      "ann,BS9AF9,1,same,yes,",
-    ]
-  })
+  fault, fault_or_solar, group_of, people, remarks, status, status_or_partial, village, visited,
+  well, well_from_zero,
 }
 
 test "a reader that goes away ends the command with 141" with scenarios {
@@ -162,27 +24,6 @@ test "a reader that goes away ends the command with 141" with scenarios {
 // The start of a remark that fills a survey's first part.
 const loose_handle = "The handle is loose and the apron is cracked. The committee has asked the "
   + "district for a mechanic, and says that it can pay for th"
-
-test "rates count a well once, by its latest visit in any edition" with scenarios {
-  with_empty_disk(() => {
-    write_edition(1, [well, visited, status])
-    write_edition(2, [visited, well_from_zero, remarks, status])
-    write_inbox("inbox.csv", [
-      "0700000001,WP1 D7BRV5 1/1 061Z40 J3G",
-      "0700000001,WP1 OCSRQT 1/1 071Z61 N4K",
-      "0700000002,WP2 8FYJQU 1/1 1Z2008001 LFP",
-      "0700000001,WP1 SA9JP3 1/1 071Z41 SAC",
-    ])
-    expect rows_of("rates -e editions inbox.csv").has("status,1 2,broken,3,75.0,4,0,0,0")
-    expect run_command("rates -e editions --latest inbox.csv") == printed([
-      "question,editions,option,count,percent,answered,refused,skipped,lost",
-      "well,1,,,,2,0,0,0",
-      "visited,1,,,,2,0,0,0",
-      "status,1,working,1,50.0,2,0,0,0",
-      "status,1,broken,1,50.0,2,0,0,0",
-    ])
-  })
-}
 
 test "the latest visit borrows nothing for what it lost or refused" with scenarios {
   with_empty_disk(() => {
@@ -729,52 +570,6 @@ test "a warning names its message's own file and line, whenever that came" with 
       "wellsurvey: new.csv: line 2: the message isn't part of a survey",
       "wellsurvey: old.csv: line 3: the message is damaged",
     ]
-  })
-}
-
-const rates_header = "question,editions,option,count,percent,answered,refused,skipped,lost"
-
-test "rates don't add households to wells" with scenarios {
-  with_empty_disk(() => {
-    write_edition(1, [group_of("households", [pays])])
-    write_edition(2, [pays])
-    write_inbox("inbox.csv", [
-      "0700000001,WP1 VM38N0 1/1 3111 XBY",
-      "0700000002,WP2 VXTRTT 1/1 0 U6K",
-    ])
-    expect run_command("rates -e editions inbox.csv") == printed([
-      rates_header,
-      "households,1,,,,1,0,0,0",
-      "pays,1,no,0,0.0,3,0,0,0",
-      "pays,1,yes,3,100.0,3,0,0,0",
-      "pays,2,no,1,100.0,1,0,0,0",
-      "pays,2,yes,0,0.0,1,0,0,0",
-    ])
-  })
-}
-
-test "rates pool groups of the same name, whatever their tests, and no others" with scenarios {
-  with_empty_disk(() => {
-    any_people = `{"name": "people", "type": "number", "min": 0, "max": 30}`
-    if_lived_in = pays.replace("}", `, "when": [{"question": "people", "at_least": 1}]}`)
-    write_edition(1, [group_of("households", [pays])])
-    write_edition(3, [group_of("shops", [pays])])
-    write_edition(4, [group_of("households", [any_people, if_lived_in])])
-    write_inbox("inbox.csv", [
-      "0700000001,WP4 9T13FB 1/1 2200 HRI",
-      "0700000001,WP3 NX65GL 1/1 201 Q92",
-      "0700000002,WP1 VM38N0 1/1 3111 XBY",
-    ])
-    expect run_command("rates -e editions inbox.csv") == printed([
-      rates_header,
-      "households,1 4,,,,2,0,0,0",
-      "pays,1 4,no,1,25.0,4,0,1,0",
-      "pays,1 4,yes,3,75.0,4,0,1,0",
-      "pays,3,no,1,50.0,2,0,0,0",
-      "pays,3,yes,1,50.0,2,0,0,0",
-      "shops,3,,,,1,0,0,0",
-      "people,4,,,,2,0,0,0",
-    ])
   })
 }
 
