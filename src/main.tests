@@ -1,13 +1,10 @@
 // These tests run the real main on a simulated machine, mostly on the inbox in example/.
-import crc
-import server/scenarios { CommandResult, run_command, start_command }
-import ./base36
-import ./message
+import server/scenarios { run_command, start_command }
 import ./scenes/helpers {
-  commands, printed, row_from, rows_about, rows_of, timed_heading, with_empty_disk, with_example,
+  printed, row_from, rows_about, rows_of, visits_header, with_empty_disk, with_example,
   write_edition, write_inbox,
 }
-import ./scenes/questions { remarks, status, status_or_partial, visited, well, well_from_zero }
+import ./scenes/questions { remarks, status, visited, well, well_from_zero }
 
 test "a reader that goes away ends the command with 141" with scenarios {
   with_example(() => {
@@ -113,8 +110,6 @@ test "compare and resend take none of the options" with scenarios {
   })
 }
 
-const visits_header = "well,visited,sender,survey,edition,complete,use"
-
 test "visits sorts wells as numbers, and a visit after the period makes none older" with scenarios {
   with_empty_disk(() => {
     write_edition(1, [well, visited, status])
@@ -214,250 +209,5 @@ test "visits has the table's surveys, and no others" with scenarios {
       "38,2027-01-05,+254700000001,1QRFCT,1,yes,counted",
       "412,2027-01-04,+254700000002,LHO59B,2,yes,counted",
     ]
-  })
-}
-
-test "a correction stands even if the newest message is listed first" with scenarios {
-  with_empty_disk(() => {
-    write_edition(1, [well, visited, status_or_partial])
-    write_inbox(
-      "inbox.csv",
-      [
-        "2027-01-04T15:00,0700000001,WP1 OKO6RR 1/1 061Z41 ZA6",
-        "2027-01-04T09:00,0700000001,WP1 D7BRV5 1/1 061Z40 J3G",
-      ],
-      heading: timed_heading,
-    )
-    expect run_command("visits -e editions --latest inbox.csv") == printed([
-      visits_header,
-      "7,2027-01-04,0700000001,D7BRV5,1,yes,replaced",
-      "7,2027-01-04,0700000001,OKO6RR,1,yes,counted",
-    ])
-  })
-}
-
-test "rows are ordered across inboxes, and equal times keep their order" with scenarios {
-  with_empty_disk(() => {
-    write_edition(1, [well, visited, status_or_partial])
-    write_inbox(
-      "new.csv",
-      [
-        "2027-01-05T08:00,0700000001,WP1 D7BRV5 1/1 061Z40 J3G",
-        "2027-01-04 15:00:30,0700000001,WP1 HPRU2L 1/1 061Z42 62P",
-        "2027-01-04 15:00:00,0700000002,WP1 59EJ4X 1/1 071Z40 8Z8",
-      ],
-      heading: timed_heading,
-    )
-    write_inbox(
-      "old.csv",
-      [
-        "2027-01-04T15:00,0700000002,WP1 SA9JP3 1/1 071Z41 SAC",
-        "2027-01-04T09:00,0700000001,WP1 D7BRV5 1/1 061Z40 J3G",
-        "2027-01-04T08:00,0700000001,WP1 44VLIO 1/1 081Z40 E46",
-      ],
-      heading: timed_heading,
-    )
-    expect run_command("table -e editions --wide --latest new.csv old.csv") == printed([
-      "sender,survey,edition,well,visited,status",
-      "0700000001,44VLIO,1,9,2027-01-04,working",
-      "0700000002,SA9JP3,1,8,2027-01-04,partial",
-      "0700000001,HPRU2L,1,7,2027-01-04,broken",
-    ])
-  })
-}
-
-test "rows without a time come last, with no warning" with scenarios {
-  with_empty_disk(() => {
-    write_edition(1, [well, visited, status_or_partial])
-    write_inbox("typed.csv", ["0700000001,WP1 HPRU2L 1/1 061Z42 62P"])
-    write_inbox(
-      "inbox.csv",
-      [
-        "04/01/2027 15:00,0700000002,WP1 Y6UHXP 1/1 071Z42 B0K",
-        "2027-02-30T09:00,0700000002,WP1 SA9JP3 1/1 071Z41 SAC",
-        "2027-03-01T09:00,0700000002,WP1 59EJ4X 1/1 071Z40 8Z8",
-        "2027-01-04T09:00,0700000001,WP1 D7BRV5 1/1 061Z40 J3G",
-      ],
-      heading: timed_heading,
-    )
-    expect run_command("visits -e editions --latest typed.csv inbox.csv") == printed([
-      visits_header,
-      "7,2027-01-04,0700000001,D7BRV5,1,yes,replaced",
-      "7,2027-01-04,0700000001,HPRU2L,1,yes,counted",
-      "8,2027-01-04,0700000002,59EJ4X,1,yes,replaced",
-      "8,2027-01-04,0700000002,Y6UHXP,1,yes,replaced",
-      "8,2027-01-04,0700000002,SA9JP3,1,yes,counted",
-    ])
-  })
-}
-
-// Times as a gateway might write them. Those with the same rank are equal, and the last rank is for
-// what isn't a time.
-table Stamp      | cell: Str               | rank: Int {
-  last_year      | "2026-12-31T23:59:59"   | 0
-  midnight       | "2027-01-04T00:00"      | 1
-  morning        | "2027-01-04T09:12"      | 2
-  with_seconds   | "2027-01-04 09:12:00"   | 2
-  padded         | "  2027-01-04 09:12 "   | 2
-  a_second_later | "2027-01-04 09:12:01"   | 3
-  afternoon      | "2027-01-04 15:00"      | 4
-  leap_day       | "2028-02-29T00:00"      | 5
-  far_ahead      | "9999-12-31T23:59:59"   | 6
-  blank          | ""                      | 7
-  day_alone      | "2027-01-04"            | 7
-  no_such_day    | "2027-02-29T09:12"      | 7
-  no_such_hour   | "2027-01-04T24:00"      | 7
-  no_such_minute | "2027-01-04T09:60"      | 7
-  no_such_second | "2027-01-04T23:59:60"   | 7
-  short_hour     | "2027-01-04T9:12"       | 7
-  signed_hour    | "2027-01-04T+9:12"      | 7
-  small_t        | "2027-01-04t09:12"      | 7
-  two_spaces     | "2027-01-04  09:12"     | 7
-  fraction       | "2027-01-04T09:12:00.0" | 7
-  zoned          | "2027-01-04T09:12Z"     | 7
-  not_ascii      | "2027-01-0é09:12"       | 7
-}
-
-// Messages about one well on one day, so that their order always matters.
-table Sent  | row: Str {
-  working   | "ann,WP1 D7BRV5 1/1 061Z40 J3G"
-  partial   | "ann,WP1 OKO6RR 1/1 061Z41 ZA6"
-  broken    | "bob,WP1 HPRU2L 1/1 061Z42 62P"
-  damaged   | "bob,WP1 HPRU2L 1/1 061"
-  last_part | "cy,WP2 BD3BSZ 2/2 e parts next month.1 FZ7"
-}
-
-test "every report takes the rows in the order received" (
-  first: List<(Stamp, Sent)>,
-  second: List<(Stamp, Sent)>,
-) with scenarios {
-  with_empty_disk(() => {
-    write_edition(1, [well, visited, status_or_partial])
-    write_edition(2, [visited, well_from_zero, remarks, status])
-    for (name, rows) in [("first.csv", first), ("second.csv", second)] {
-      lines = rows.map(((stamp, sent)) => "{stamp.cell},{sent.row}")
-      write_inbox(name, lines.map(line => line.bytes), heading: timed_heading)
-    }
-
-    var in_order = List<[u8]>()
-    for rank in 0..=7 {
-      for (stamp, sent) in first + second {
-        if stamp.rank == rank { in_order.push(sent.row) }
-      }
-    }
-
-    write_inbox("in_order.csv", in_order)
-    for command in ["table -e editions", "visits -e editions --latest", "resend"] {
-      expect rows_of("{command} first.csv second.csv") == rows_of("{command} in_order.csv")
-    }
-  })
-}
-
-test "a warning names its message's own file and line, whenever that came" with scenarios {
-  with_empty_disk(() => {
-    write_inbox(
-      "new.csv",
-      ["2027-01-05T09:00,ann,Hello", "2027-01-05T08:00,{Sent.working.row}"],
-      heading: timed_heading,
-    )
-    write_inbox(
-      "old.csv",
-      ["2027-01-04T09:00,{Sent.working.row}", "2027-01-04T08:00,{Sent.damaged.row}"],
-      heading: timed_heading,
-    )
-    expect run_command("resend new.csv old.csv").stderr.lines() == [
-      "wellsurvey: new.csv: line 2: the message isn't part of a survey",
-      "wellsurvey: old.csv: line 3: the message is damaged",
-    ]
-  })
-}
-
-// The tests below are of the warnings about conflicts.
-fn conflict_warning(file: Str, line: Int, part: Int, code: Str) -> Text {
-  "wellsurvey: {file}: line {line}: part {part} of survey {code} is in conflict\n"
-}
-
-test "each message in a conflict is named" with scenarios {
-  with_empty_disk(() => {
-    write_edition(1, [well, visited, status_or_partial])
-    write_inbox("inbox.csv", [
-      "0700000001,WP1 D7BRV5 1/1 061Z40 J3G",
-      "0700000002,WP1 SA9JP3 1/1 071Z41 SAC",
-      "0700000001,WP1 D7BRV5 1/1 061Z42 KXS",
-    ])
-    expect run_command("table -e editions --wide inbox.csv") == CommandResult {
-      ..printed([
-        "sender,survey,edition,well,visited,status",
-        "0700000001,D7BRV5,1,lost,lost,lost",
-        "0700000002,SA9JP3,1,8,2027-01-04,partial",
-      ]),
-      stderr: conflict_warning("inbox.csv", 2, 1, "D7BRV5")
-        + conflict_warning("inbox.csv", 4, 1, "D7BRV5"),
-    }
-  })
-}
-
-test "a part that doesn't give its survey's code is named too" with scenarios {
-  with_empty_disk(() => {
-    write_edition(1, [well, visited, status_or_partial])
-    write_inbox("first.csv", ["0700000002,WP1 SA9JP3 1/1 071Z41 SAC"])
-    write_inbox("second.csv", ["0700000001,WP1 D7BRV5 1/1 061Z42 KXS"])
-    expect run_command("resend first.csv second.csv") == CommandResult {
-      ..printed(["sender,survey,edition,part,parts,reason", "0700000001,D7BRV5,1,1,1,conflict"]),
-      stderr: conflict_warning("second.csv", 2, 1, "D7BRV5"),
-    }
-  })
-}
-
-// A copy of one part of a two-part survey. One that's changed still passes its check.
-type Fate = as_sent | changed | cut
-type PartOfTwo = Int where 1 <= it <= 2
-data PartCopy { is_from_ann: Bool, part: PartOfTwo, fate: Fate }
-
-const two_parts = "010001005K" + "a".repeat(200)
-
-fn PartCopy.row(self) -> Text {
-  sent = message.split(1, two_parts)[@part - 1].utf8_lossy()
-  (body, _) = sent.cut_last(' ')
-  other = body.replace("a", "b")
-  text: Text = match @fate {
-    :as_sent => sent
-    :changed => "{other} {base36.format(crc.crc32(0, other), 3).utf8_lossy()}"
-    :cut => body
-  }
-
-  "{if @is_from_ann { "ann" } else { "bob" }},{text}"
-}
-
-fn PartCopy.is_in_conflict(self, all: [PartCopy]) -> Bool {
-  intact = all.filter(each => each.is_from_ann == @is_from_ann and each.fate is not :cut)
-  versions =
-    [1, 2].map(part => Set.of(intact.filter(each => each.part == part).map(each => each.fate)).size)
-  versions[@part - 1] == 2 or (versions == [1, 1] and intact.any(each => each.fate is :changed))
-}
-
-test "each row whose part is set aside is named once, and no other row is" (
-  first: List<(Stamp, PartCopy)>,
-  second: List<(Stamp, PartCopy)>,
-) with scenarios {
-  with_example(() => {
-    all = (first + second).map(row => row.1)
-    var expected = ""
-    for (name, rows) in [("first.csv", first), ("second.csv", second)] {
-      lines = rows.map(((stamp, sent)) => "{stamp.cell},{sent.row()}")
-      write_inbox(name, lines.map(line => line.bytes), heading: timed_heading)
-      for at, (_, sent) in rows {
-        if sent.fate is :cut {
-          expected.add("wellsurvey: {name}: line {at + 2}: the message is damaged\n")
-        } else if sent.is_in_conflict(all) {
-          expected.add(conflict_warning(name, at + 2, sent.part, message.survey_code(two_parts)))
-        }
-      }
-    }
-
-    for command in commands {
-      result = run_command("{command} first.csv second.csv")
-      expect result.exit_code == 0 and result.stderr.lines().sorted() == expected.lines().sorted()
-    }
   })
 }

@@ -63,6 +63,8 @@ pub fn rows_about(text: Str, rows: [Text]) -> List<Text> {
   rows.filter(row => row.contains(text)).map(row => row.split(',').list()[3..].join(","))
 }
 
+pub const visits_header = "well,visited,sender,survey,edition,complete,use"
+
 pub fn printed(rows: [Str]) -> CommandResult { CommandResult { stdout: "{rows.join("\n")}\n" } }
 
 pub fn refusal(reason: Str) -> CommandResult {
