@@ -47,9 +47,7 @@ test "a part that doesn't give its survey's code is named too" with scenarios {
 
 // A copy of one part of a two-part survey. One that's changed still passes its check.
 type Fate = as_sent | changed | cut
-
 type PartOfTwo = Int where 1 <= it <= 2
-
 data PartCopy { is_from_ann: Bool, part: PartOfTwo, fate: Fate }
 
 const two_parts = "010001005K" + "a".repeat(200)

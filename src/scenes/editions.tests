@@ -1,7 +1,8 @@
 // Reading the folder of editions.
 import server/scenarios { run_command, write_file }
 import ../samples
-import ./helpers { refusal, with_example }
+import ./helpers { refusal, with_empty_disk, with_example, write_edition, write_inbox }
+import ./questions { fault, remarks, status, well }
 
 test "a mistake in the editions stops the command" with scenarios {
   with_example(() => {
@@ -22,5 +23,15 @@ test "other files among the editions aren't read" with scenarios {
   with_example(() => {
     write_file(each("editions/._1.json", "editions/1.json.bak"), "not an edition")
     expect run_command("table -e editions inbox.csv").exit_code == 0
+  })
+}
+
+test "a faulty edition stops the command, even if no survey names it" with scenarios {
+  with_empty_disk(() => {
+    write_edition(1, [well, remarks])
+    write_edition(2, [well, fault, status])
+    write_inbox("inbox.csv", ["0700000001,WP1 DCI3NB 1/1 0708All well R60"])
+    expect run_command("table -e editions inbox.csv")
+      == refusal("2.json: fault: status isn't an earlier question that it can depend on")
   })
 }

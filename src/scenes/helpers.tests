@@ -44,6 +44,9 @@ pub fn row_from(sender: Str, edition: Int, characters: Str, part: Int = 1) -> Te
   "{sender},\"{message.split(edition, characters)[part - 1].utf8_lossy()}\""
 }
 
+// A text repeats this to fill several parts.
+pub const filler = "The queue starts before dawn. "
+
 // Each command, with all that it needs but its inboxes.
 pub const commands = [
   "table -e editions",

@@ -2,7 +2,7 @@
 import csv
 import server/scenarios { CommandResult, run_command }
 import ./helpers {
-  commands, refusal, rows_of, with_empty_disk, with_example, write_edition, write_inbox,
+  commands, filler, refusal, rows_of, with_empty_disk, with_example, write_edition, write_inbox,
 }
 import ./questions { status_or_partial, visited, well }
 
@@ -110,5 +110,16 @@ test "a survey's sender is kept byte for byte, or else the command stops at its 
       expect result.exit_code == 0
       expect Set.of(csv.rows(result.stdout, ',')[1..].map(row => copy row[0].bytes)) == senders
     }
+  })
+}
+
+test "a comma in a text that isn't quoted stops the command" with scenarios {
+  with_empty_disk(() => {
+    write_inbox("inbox.csv", [
+      "0700000001,WP1 ROMMZJ 1/3 067Y{filler.repeat(4)}The queue star ROD",
+      "0700000002,Out of airtime, please top up",
+    ])
+    expect run_command("resend inbox.csv")
+      == refusal("inbox.csv: a row has a different number of cells than the header, on line 3")
   })
 }

@@ -133,3 +133,14 @@ test "a warning names its message's own file and line, whenever that came" with 
     ]
   })
 }
+
+test "a damaged message holds its survey's place, unless its count is damaged" with scenarios {
+  with_empty_disk(() => {
+    write_edition(1, [well, visited, status_or_partial])
+    (first_copy, counted) =
+      each(("ann,WP1 D7BRV5 1/1 061", "OKO6RR"), ("ann,WP1 D7BRV5 1/7 061Z40 J3G", "D7BRV5"))
+    write_inbox("inbox.csv", [first_copy, Sent.partial.row, Sent.working.row])
+    expect rows_of("visits -e editions --latest inbox.csv").last()
+      == "7,2027-01-04,ann,{counted},1,yes,counted"
+  })
+}

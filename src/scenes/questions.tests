@@ -6,6 +6,10 @@ pub const remarks = `{"name": "remarks", "type": "text", "max_length": 300}`
 pub const village = `{"name": "village", "type": "text", "max_length": 30}`
 pub const people = `{"name": "people", "type": "number", "min": 1, "max": 30}`
 pub const pays = `{"name": "pays", "type": "choice", "options": ["no", "yes"]}`
+pub const complaint = `{"name": "complaint", "type": "text", "max_length": 200}`
+
+pub const fee = `{"name": "fee", "type": "number", "min": 1, "max": 500,`
+  + ` "when": [{"question": "pays", "is": ["yes"]}]}`
 
 pub const fault = `{"name": "fault", "type": "choice", "options": ["pump", "pipe"],`
   + ` "when": [{"question": "status", "is": ["broken"]}]}`

@@ -1,7 +1,7 @@
 // `rates`, and which questions it pools.
 import server/scenarios { run_command }
 import ./helpers { printed, rows_of, with_empty_disk, with_example, write_edition, write_inbox }
-import ./questions { group_of, pays, remarks, status, visited, well, well_from_zero }
+import ./questions { fault, group_of, pays, remarks, status, visited, well, well_from_zero }
 
 const rates_header = "question,editions,option,count,percent,answered,refused,skipped,lost"
 
@@ -95,5 +95,38 @@ test "an empty inbox has no rates" with scenarios {
   with_example(() => {
     write_inbox("empty.csv", [])
     expect rows_of("rates -e editions empty.csv").size == 1
+  })
+}
+
+test "a percent rounds a half up, and is blank if nobody answered" with scenarios {
+  with_empty_disk(() => {
+    write_edition(1, [well, status, fault])
+    write_inbox("inbox.csv", [
+      "0700000001,WP1 9MORFH 1/1 000 VRX",
+      "0700000001,WP1 GK4IOS 1/1 010 IS7",
+      "0700000001,WP1 4KXZZ3 1/1 020 QDD",
+      "0700000001,WP1 2NUFJ2 1/1 030 1KC",
+      "0700000001,WP1 JNPSK9 1/1 040 P42",
+      "0700000001,WP1 QKJ2C8 1/1 050 2CJ",
+      "0700000001,WP1 WG1H7F 1/1 060 H8L",
+      "0700000001,WP1 UIBFA2 1/1 070 W7X",
+      "0700000001,WP1 T1LNTH 1/1 080 NJL",
+      "0700000001,WP1 VJX76C 1/1 090 UVZ",
+      "0700000001,WP1 5PG6LM 1/1 0A0 H0H",
+      "0700000001,WP1 HOMOIX 1/1 0B0 9BY",
+      "0700000001,WP1 AQ38Q0 1/1 0C0 QR3",
+      "0700000001,WP1 TDT6B3 1/1 0D0 IZ3",
+      "0700000001,WP1 VCMWRY 1/1 0E0 K1O",
+      "0700000001,WP1 F83D0R 1/1 0F1* KSJ",
+      "0700000001,WP1 H6G2VQ 1/1 0G* SJQ",
+    ])
+    expect run_command("rates -e editions inbox.csv") == printed([
+      rates_header,
+      "well,1,,,,17,0,0,0",
+      "status,1,working,15,93.8,16,1,0,0",
+      "status,1,broken,1,6.3,16,1,0,0",
+      "fault,1,pump,0,,0,1,16,0",
+      "fault,1,pipe,0,,0,1,16,0",
+    ])
   })
 }

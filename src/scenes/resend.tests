@@ -1,7 +1,10 @@
 // Which messages are joined, and which parts `resend` then requests.
 import server/scenarios { CommandResult, run_command }
 import ../message
-import ./helpers { example_warnings, row_from, rows_about, rows_of, with_example, write_inbox }
+import ./helpers {
+  example_warnings, filler, row_from, rows_about, rows_of, with_empty_disk, with_example,
+  write_inbox,
+}
 
 test "resend lists the missing and the damaged parts" with scenarios {
   with_example(() => {
@@ -59,5 +62,38 @@ test "a damaged survey is requested, even if the same characters came under anot
   with_example(() => {
     write_inbox("two.csv", [row_from("ann", 1, "0100010000"), "ann,WP3 BS9AF9 1/1 01000"])
     expect rows_of("resend two.csv")[1..] == ["ann,BS9AF9,3,1,1,damaged"]
+  })
+}
+
+test "a good copy replaces a damaged one, and a cut header names no part" with scenarios {
+  with_empty_disk(() => {
+    write_inbox("inbox.csv", [
+      "0700000001,WP1 ROMMZJ 2/3 ts before dawn. The queue starts before dawn.",
+      "0700000001,WP1 ROMMZJ 1/3 067Y{filler.repeat(4)}The queue star ROD",
+      "0700000001,WP1 ROMMZJ 1/3 067Y{filler.repeat(4)}The queue star ROD",
+      "0700000002,WP1 ROMMZJ 3/3 nd a mechanic. QWD",
+      "0700000001,WP1 DCI3NB 1/1 0708All well R6",
+      "0700000001,WP1 DCI3NB 1/1 0708All well R60",
+      "0700000001,WP1 DCI3NB 1/7 0708All well R60",
+      "0700000002,WP1 0PB1L6 1/",
+      "0700000002,WP1 68ZKVK 1/1 0903Dry K",
+    ])
+    result = run_command("resend inbox.csv")
+    expect result.exit_code == 0
+    expect result.stdout.lines() == [
+      "sender,survey,edition,part,parts,reason",
+      "0700000001,ROMMZJ,1,2,3,damaged",
+      "0700000001,ROMMZJ,1,3,3,missing",
+      "0700000002,ROMMZJ,1,1,3,missing",
+      "0700000002,ROMMZJ,1,2,3,missing",
+      "0700000002,68ZKVK,1,1,1,damaged",
+    ]
+    expect result.stderr.lines() == [
+      "wellsurvey: inbox.csv: line 2: the message is damaged",
+      "wellsurvey: inbox.csv: line 6: the message is damaged",
+      "wellsurvey: inbox.csv: line 8: the message is damaged",
+      "wellsurvey: inbox.csv: line 9: the message isn't part of a survey",
+      "wellsurvey: inbox.csv: line 10: the message is damaged",
+    ]
   })
 }

@@ -1,7 +1,9 @@
 // `table --wide`, with a row for each survey.
 import csv
 import server/scenarios { CommandResult, run_command }
-import ./helpers { commands, printed, row_from, with_empty_disk, write_edition, write_inbox }
+import ./helpers {
+  commands, filler, printed, row_from, with_empty_disk, write_edition, write_inbox,
+}
 import ./questions {
   fault, fault_or_solar, group_of, people, remarks, status, village, visited, well,
 }
@@ -46,7 +48,7 @@ test "editions share a column by its name, and the lowest one sets the order" wi
 test "a partial survey's row says what's lost" with scenarios {
   with_empty_disk(() => {
     write_edition(2, [visited, well, village, status, remarks, fault_or_solar])
-    queue = "The queue starts before dawn. ".repeat(4)
+    queue = filler.repeat(4)
     first = "0700000001,WP2 U4DV52 1/2 1Z4068Kaloleni14H{queue}T N0Q"
     second = "0700000001,WP2 NP9KEH 1/2 1Z5076Mwembe04H{queue}The GUY"
     third = "0700000002,WP2 ECHHI4 2/2  caretaker has gone to town for parts. Z80"
@@ -200,5 +202,26 @@ test "any other text is as the long table gives it, and can't run as a formula" 
     long = csv.rows(run_command("table -e editions inbox.csv").stdout, ',')
     expect wide_cells()[1..] == long[1..].map(row => copy row[6..])
     expect wide_cells()[1..3] == [["Lost."], ["lost rod"]] and wide_cells()[4] == ["'-SUM(A)"]
+  })
+}
+
+test "a formula gets a ', and so do some texts that begin with one" with scenarios {
+  with_empty_disk(() => {
+    write_edition(1, [remarks])
+    write_inbox("inbox.csv", [
+      "0700000001,WP1 SNH5IU 1/1 07-SUM(A) D63",
+      `0700000001,"WP1 NUPDSY 1/1 0DDry,-no water RSE"`,
+      "0700000001,WP1 4F3LY4 1/1 0D'Dry' 5+ days FAN",
+      "0700000001,WP1 J1Z70W 1/1 03'-x LYF",
+      "0700000001,WP1 QHZHZ7 1/1 0EDry for a week X8I",
+    ])
+    expect run_command("table -e editions --wide inbox.csv") == printed([
+      "sender,survey,edition,remarks",
+      `0700000001,SNH5IU,1,"'-SUM(A)"`,
+      `0700000001,NUPDSY,1,"Dry,'-no water"`,
+      `0700000001,4F3LY4,1,"''Dry' 5+ days"`,
+      `0700000001,J1Z70W,1,"''-x"`,
+      "0700000001,QHZHZ7,1,Dry for a week",
+    ])
   })
 }
