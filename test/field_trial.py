@@ -1,4 +1,4 @@
-#!/usr/bin/env python3
+#!/usr/bin/env -S python3 -B
 """Runs the built program, $PROGRAM, on made-up questionnaires and surveys.
 
 The old packer writes the messages, and a bad network loses, repeats, cuts and shuffles them. What
@@ -6,21 +6,11 @@ each command should print is worked out from what the monitors filled in, withou
 """
 
 import collections
-import csv
 import datetime
 import decimal
-import io
-import json
-import os
-import pathlib
 import random
-import subprocess
-import sys
 
-sys.dont_write_bytecode = True
-sys.path.insert(0, str(pathlib.Path(__file__).resolve().parent.parent / "legacy"))
-
-import wellpack
+from harness import run, wellpack, write_edition, write_inbox
 
 rng = random.Random(2027)
 LETTERS = sorted(wellpack.TEXT_CHARACTERS)
@@ -115,10 +105,8 @@ class Model:
         return "lost" if self.room < 0 else "refused" if answer is None else "answered"
 
 
-def run(*arguments):
-    done = subprocess.run([os.environ["PROGRAM"], *arguments, "inbox.csv"], capture_output=True, text=True)
-    assert done.returncode == 0, done.stderr[-2000:]
-    return list(csv.reader(io.StringIO(done.stdout)))[1:]
+def rows_of(*arguments):
+    return run(*arguments, "inbox.csv").rows
 
 
 def expect_rows(command, got, expected):
@@ -127,14 +115,13 @@ def expect_rows(command, got, expected):
 
 
 editions = {}
-os.mkdir("editions")
 for number in range(1, 100):
     kinds = ["choice", "choice", "number", "date", "text", "group"]
 
     # The editions share their names, whatever each question's type or group.
     names = [f"q{at}" for at in rng.sample(range(50), 50)]
     editions[number] = {"edition": number, "questions": make_questions(names, 10, [], kinds)}
-    pathlib.Path(f"editions/{number}.json").write_text(json.dumps(editions[number]))
+    write_edition(editions[number])
 
 inbox, table, requests, compared = [], [], [], []
 for count in range(2000):
@@ -162,8 +149,7 @@ for count in range(2000):
         compared.append(survey + ["same", "yes", ""])
 
 rng.shuffle(inbox)
-with open("inbox.csv", "w", newline="") as file:
-    csv.writer(file).writerows([("sender", "text"), *inbox])
+write_inbox("inbox.csv", inbox)
 
 
 def unmarked(row):
@@ -171,9 +157,9 @@ def unmarked(row):
     return [cell.replace("'", "") for cell in row]
 
 
-expect_rows("table", map(unmarked, run("table", "-e", "editions")), map(unmarked, table))
-expect_rows("resend", run("resend"), requests)
-expect_rows("compare", run("compare", "-e", "editions"), compared)
+expect_rows("table", map(unmarked, rows_of("table", "-e", "editions")), map(unmarked, table))
+expect_rows("resend", rows_of("resend"), requests)
+expect_rows("compare", rows_of("compare", "-e", "editions"), compared)
 
 columns = dict.fromkeys(question["name"] for edition in editions.values() for question in edition["questions"])
 wide = collections.defaultdict(dict)
@@ -181,7 +167,7 @@ for *survey, name, entry, status, value in table:
     if not entry:
         wide[tuple(survey)][name] = value if status == "answered" else status
 wide_rows = [[*survey, *(cells.get(name, "") for name in columns)] for survey, cells in wide.items()]
-expect_rows("table --wide", map(unmarked, run("table", "--wide", "-e", "editions")), map(unmarked, wide_rows))
+expect_rows("table --wide", map(unmarked, rows_of("table", "--wide", "-e", "editions")), map(unmarked, wide_rows))
 
 pools = collections.defaultdict(list)
 for number, edition in editions.items():
@@ -206,6 +192,6 @@ for (name, _, options), numbers in pools.items():
             share = decimal.Decimal(100 * count) / totals["answered"]
             percent = share.quantize(decimal.Decimal("0.1"), decimal.ROUND_HALF_UP)
         rates.append([name, " ".join(numbers), option, str(count), str(percent), *counts])
-expect_rows("rates", run("rates", "-e", "editions"), rates)
+expect_rows("rates", rows_of("rates", "-e", "editions"), rates)
 
 print(len(inbox), "messages,", len(compared), "complete surveys,", collections.Counter(row[5] for row in table))

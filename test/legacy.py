@@ -1,19 +1,14 @@
-#!/usr/bin/env python3
+#!/usr/bin/env -S python3 -B
 """Tests the older Python packer and unpacker by themselves."""
 
 import json
-import pathlib
 import subprocess
 import sys
 import unittest
 
-ROOT = pathlib.Path(__file__).resolve().parent.parent
-sys.dont_write_bytecode = True
-sys.path.insert(0, str(ROOT / "legacy"))
+from harness import ROOT, project_edition, wellpack
 
-import wellpack
-
-EDITION = json.loads((ROOT / "editions/1.json").read_text())
+EDITION = project_edition(1)
 WORKING = {"well": 37, "visited": "2020-01-02", "status": "working", "households": [], "remarks": ""}
 BROKEN = {
     "well": 1,

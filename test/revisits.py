@@ -1,4 +1,4 @@
-#!/usr/bin/env python3
+#!/usr/bin/env -S python3 -B
 """Runs the built program, $PROGRAM, on many visits to a few wells, with each mix of the options.
 
 A slow model works out `visits` from the plain table. Then `table` and `rates` have to print just
@@ -7,20 +7,10 @@ what they print, with no options, for inboxes that have only the counted surveys
 """
 
 import collections
-import csv
-import io
 import itertools
-import json
-import os
-import pathlib
 import random
-import subprocess
-import sys
 
-sys.dont_write_bytecode = True
-sys.path.insert(0, str(pathlib.Path(__file__).resolve().parent.parent / "legacy"))
-
-import wellpack
+from harness import messages_for, run, wellpack, write_edition, write_inbox
 
 rng = random.Random(2027)
 DAYS = ["2020-01-01", "2026-12-31", "2027-01-01", "2027-01-02", "2027-01-31", "2027-02-01", "2147-09-27"]
@@ -68,29 +58,22 @@ def make_answer(question):
             return [fill_in(question["questions"]) for _ in range(rng.randint(0, 2))]
 
 
-def run(command, options, messages):
+def report_on(command, options, messages):
     """Runs a command on these messages, which are shared between two inboxes."""
     half = len(messages) // 2
     for name, some in [("first.csv", messages[:half]), ("second.csv", messages[half:])]:
-        with open(name, "w", newline="") as file:
-            csv.writer(file).writerows([("sender", "text"), *((survey[0], text) for survey, text in some)])
-    arguments = [os.environ["PROGRAM"], command, "-e", "editions", *options, "first.csv", "second.csv"]
-    return subprocess.run(arguments, capture_output=True, text=True, check=True)
+        write_inbox(name, [(survey[0], text) for survey, text in some])
+    return run(command, "-e", "editions", *options, "first.csv", "second.csv")
 
 
-def rows_of(done):
-    return list(csv.reader(io.StringIO(done.stdout)))[1:]
-
-
-os.mkdir("editions")
 editions = [{"edition": number, "questions": questions} for number, questions in enumerate(EDITIONS, 1)]
 for edition in editions:
-    pathlib.Path(f"editions/{edition['edition']}.json").write_text(json.dumps(edition))
+    write_edition(edition)
 
 inbox, part_counts, intact = [], {}, collections.defaultdict(set)
 for _ in range(1000):
     edition = rng.choice(editions)
-    messages = wellpack.split(edition, wellpack.pack(edition, fill_in(edition["questions"])))
+    messages = messages_for(edition, fill_in(edition["questions"]))
     survey = (rng.choice(["ann", "bob", "cy"]), messages[0].split()[1], str(edition["edition"]))
     part_counts[survey] = len(messages)
     for message in messages:
@@ -100,7 +83,7 @@ for _ in range(1000):
 rng.shuffle(inbox)
 
 cells = collections.defaultdict(dict)
-for *survey, name, entry, state, value in rows_of(run("table", [], inbox)):
+for *survey, name, entry, state, value in report_on("table", [], inbox).rows:
     cells[tuple(survey)][name, entry] = (state, value)
 assert list(cells) == [survey for survey in dict.fromkeys(survey for survey, _ in inbox) if intact[survey]]
 
@@ -159,15 +142,15 @@ for first, last, latest in itertools.product([None, "2027-01-01"], [None, "2027-
     for visit in sorted(visits, key=lambda v: (v.well is None, v.well or 0, v.day is None, v.day or "", v.at)):
         complete = "yes" if len(intact[visit.survey]) == part_counts[visit.survey] else "no"
         expected.append([visit.well_cell, visit.day_cell, *visit.survey, complete, uses[visit.survey]])
-    done = {command: run(command, options, inbox) for command in ("visits", "table", "rates")}
-    assert rows_of(done["visits"]) == expected, options
+    done = {command: report_on(command, options, inbox) for command in ("visits", "table", "rates")}
+    assert done["visits"].rows == expected, options
 
     counted = [(survey, text) for survey, text in inbox if uses.get(survey) == "counted"]
     for command in ("table", "rates"):
-        assert done[command].stdout == run(command, [], counted).stdout, (command, options)
+        assert done[command].stdout == report_on(command, [], counted).stdout, (command, options)
 
-    wide = run("table", ["--wide", *options], inbox)
-    assert list(csv.reader(io.StringIO(wide.stdout))) == reshaped(rows_of(done["table"])), options
+    wide = report_on("table", ["--wide", *options], inbox)
+    assert [wide.heading, *wide.rows] == reshaped(done["table"].rows), options
     assert wide.stderr == done["table"].stderr, options
 
     unplaced = list(uses.values()).count("unplaced")
