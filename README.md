@@ -120,4 +120,4 @@ That a valid survey is decoded, and that nothing is guessed, rest on two things 
 - That `compare` says `same` when the two do agree, and `yes` when a survey does repack, and how it words a difference.
 - All of the Python.
 
-test/field_trial.py packs 2,000 surveys of 99 made-up editions, from 50 senders, with the old packer, then loses, repeats, cuts and shuffles the messages, and checks every row of `table`, `table --wide`, `rates`, `compare` and `resend` against what was filled in. test/revisits.py checks `visits` against a slow model with each mix of the options, that `table` and `rates` print what they do for the counted surveys' messages alone, and that `table --wide` is `table` reshaped. test/large.py runs 40,000 surveys, which take under a second to decode, and about 7 seconds to compare. test/one_well.py runs `--latest` and `--wide` on 100,000 surveys of one well, listed in no order, and each takes under a second. It then puts them all in conflict, and checks every warning.
+test/field_trial.py packs 2,000 surveys of 99 made-up editions, from 50 senders, with the old packer, then loses, repeats, cuts and shuffles the messages, and checks every row of `table`, `table --wide`, `rates`, `compare` and `resend` against what was filled in. test/revisits.py checks `visits` against a slow model with each mix of the options, that `table` and `rates` print what they do for the counted surveys' messages alone, and that `table --wide` is `table` reshaped. test/large.py runs 40,000 surveys, which take under a second to decode, and about 7 seconds to compare. test/one_well.py runs `--latest` and `--wide` on 100,000 surveys of one well, listed in no order, and each takes under a second. test/many_conflicts.py puts them all in conflict, and checks every warning.
