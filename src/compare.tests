@@ -1,5 +1,6 @@
-import ./bundle { Joiner, Part }
+import ./bundle { Part }
 import ./edition_file
+import ./joining { Joiner }
 import ./samples
 
 fn bundle_of(edition: Edition, characters: [u8]) -> Bundle {

@@ -1,7 +1,8 @@
 // Reads the CSV that the text message gateway exports.
 import csv
 import time { Date, TimeOfDay }
-import ./bundle { Bundle, Delivery, Joiner, Part, PartId, SurveyId }
+import ./bundle { Bundle, Part, PartId, SurveyId }
+import ./joining { Delivery, Joiner }
 import ./message { Header, Message }
 
 pub data Invalid { message: Text }

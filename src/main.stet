@@ -1,11 +1,12 @@
 import cli
 import io
 import system
-import ./bundle { Bundle, Joiner, SurveyId, are_all_received, has_any_intact, parts_in_conflict }
+import ./bundle { Bundle, SurveyId, are_all_received, has_any_intact, parts_in_conflict }
 import ./compare { Comparison, compare }
 import ./edition { Edition }
 import ./edition_file
 import ./inbox
+import ./joining { Joiner }
 import ./reports
 import ./selection { Judged, Selection, counted }
 import ./sheet { Sheet }

@@ -1,10 +1,8 @@
 // Decodes a joined survey with the edition that it names.
 import ./answers { Cell, Response, fits, is_filled_in }
-import ./bundle {
-  Bundle, Delivery, SurveyId, all_came_intact, are_all_received, characters_before_gap, is_joined,
-  joins_what_was_sent, were_sent,
-}
+import ./bundle { Bundle, SurveyId, are_all_received, characters_before_gap }
 import ./edition { Edition }
+import ./joining { Delivery, all_came_intact, is_joined, joins_what_was_sent, were_sent }
 import ./pack { spell }
 import ./unpack { a_start_is_read, a_survey_reads_back, survey_agrees, unpack }
 

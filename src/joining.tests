@@ -1,3 +1,6 @@
+import ./bundle { Gap }
+import ./message { Label }
+
 const parts = ["aaa", "bbb", "ccc"]
 
 fn header(part: message.PartNumber, edition: Int = 1, part_count: Int = 3) -> Header {

@@ -1,0 +1,116 @@
+// Joins messages into surveys, whatever order they came in and however often. This file is the
+// program, in the order in which a message goes through it. The terms in its claims are defined in
+// proofs/joining_rules.stet, and what follows from them is proved in proofs/joining.stet.
+part proofs/joining_rules, proofs/joining
+
+import ./bundle {
+  Bundle, Part, Request, Slot, SurveyId, are_all_received, characters_before_gap, characters_in,
+  has_any_intact, has_conflict, is_conflict,
+}
+import ./message { Header }
+
+// `deliveries` is for proofs alone, and lists every message that was delivered.
+pub type Joiner {
+  slots: Map<SurveyId, List<Slot>> = Map(),
+  pub readonly deliveries: ProofOnly<List<Delivery>> = proof_only([]),
+}
+  claim every each in @deliveries { @slots.has(each.id) }
+  claim every id, slots in @slots {
+    is_mentioned(id, @deliveries) and slots == slots_for(@deliveries, id)
+  }
+
+pub fn Joiner.new() -> Joiner {
+  claim result.deliveries.is_empty()
+
+  Joiner {}
+}
+
+pub fn Joiner.add_intact(edit self, sender: Str, header: Header, take part: Part) {
+  @deliver(sender, header, part)
+}
+
+pub fn Joiner.add_damaged(edit self, sender: Str, header: Header) { @deliver(sender, header, none) }
+
+fn Joiner.deliver(edit self, sender: Str, header: Header, take part: Part?) {
+  claim @deliveries
+    == old @deliveries
+      + [Delivery { id: SurveyId { sender, label: header.label }, number: header.part, part }]
+
+  id = SurveyId { sender, label: header.label }
+  spec before = @deliveries
+  spec delivery = Delivery { id, number: header.part, part }
+  edit slots = @slots.get_or_insert(id, List.filled(header.label.part_count, Slot.empty(:missing)))
+  prove slots == slots_for(before, id)
+  receive(edit slots[header.part - 1], part)
+  proof one_slot_changes(before, delivery)
+  prove slots == slots_for(before + [delivery], id)
+  @deliveries = proof_only(before + [delivery])
+}
+
+// `intact` is none if the message was damaged.
+fn receive(edit slot: Slot, take intact: Part?) {
+  part = take intact else {
+    if slot is :empty(:missing) { slot = :empty(:damaged) }
+    return
+  }
+
+  match slot {
+    :received(earlier) => if earlier != part { slot = :empty(:conflict) }
+    :empty(:missing | :damaged) => slot = :received(part)
+    :empty(:conflict) => {}
+  }
+}
+
+// Returns the surveys in the order in which they were first heard of.
+pub fn Joiner.finish(take self) -> List<Bundle> {
+  claim are_joined(result, @deliveries)
+
+  spec entries = @slots.entry_list()
+  var bundles = List<Bundle>()
+  for id, slots in take @slots { bundles.push(check_code(id, slots)) }
+  prove bundles.size == entries.size
+
+  drop_echoes(edit bundles)
+  bundles
+}
+
+fn check_code(take id: SurveyId, take slots: List<Slot>) -> Bundle {
+  claim result.id == id and are_checked(result.slots, slots, id)
+  claim has_any_intact(result.slots) == has_any_intact(slots)
+
+  var bundle = Bundle { id, slots }
+
+  // The code can't show which part is the stranger, so none of them is trusted.
+  if bundle.is_complete() and message.survey_code(bundle.characters()) != bundle.id.label.code {
+    for edit slot in bundle.slots { slot = :empty(:conflict) }
+  }
+
+  bundle
+}
+
+// Damage to a known survey's count of parts, as when 1/12 is cut to 1/1, doesn't make it a second
+// survey.
+fn drop_echoes(edit bundles: List<Bundle>) {
+  claim every bundle in bundles { (old bundles).has(bundle) }
+  claim every bundle in old bundles {
+    any kept in bundles { kept == bundle or is_echo_of(bundle, kept) }
+  }
+
+  claim if (old bundles).all_distinct(bundle => bundle.id) {
+    bundles.all_distinct(bundle => bundle.id)
+  }
+
+  var arrived = Set<(Text, Int, Text)>()
+  for bundle in bundles {
+    invariant every key in arrived {
+      any other in bundles { has_any_intact(other.slots) and key == name_of(other.id) }
+    }
+
+    if bundle.has_arrived() { arrived.add(name_of(bundle.id)) }
+  }
+
+  bundles.retain(each => each.has_arrived() or not arrived.has(name_of(each.id)))
+}
+
+// What the reports call a survey. It leaves out the count of parts, which the characters decide.
+fn name_of(id: SurveyId) -> (Text, Int, Text) { (id.sender, id.label.edition, id.label.code) }
