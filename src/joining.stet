@@ -70,7 +70,7 @@ pub fn Joiner.finish(take self) -> List<Bundle> {
   for id, slots in take @slots { bundles.push(check_code(id, slots)) }
   prove bundles.size == entries.size
 
-  drop_echoes(edit bundles)
+  drop_miscounts(edit bundles)
   bundles
 }
 
@@ -88,12 +88,15 @@ fn check_code(take id: SurveyId, take slots: List<Slot>) -> Bundle {
   bundle
 }
 
-// Damage to a known survey's count of parts, as when 1/12 is cut to 1/1, doesn't make it a second
-// survey.
-fn drop_echoes(edit bundles: List<Bundle>) {
+// Damage to a survey's count of parts, as when 1/12 is cut to 1/1, doesn't make it a second survey.
+// So one that's known only from damaged messages is dropped as a miscount, if an intact message has
+// its sender, edition and code. Every name with `miscount` in it is about this one rule.
+fn drop_miscounts(edit bundles: List<Bundle>) {
   claim every bundle in bundles { (old bundles).has(bundle) }
   claim every bundle in old bundles {
-    any kept in bundles { kept == bundle or is_echo_of(bundle, kept) }
+    any kept in bundles {
+      kept == bundle or is_miscount_of(bundle.id, bundle.slots, kept)
+    }
   }
 
   claim if (old bundles).all_distinct(bundle => bundle.id) {
@@ -103,14 +106,16 @@ fn drop_echoes(edit bundles: List<Bundle>) {
   var arrived = Set<(Text, Int, Text)>()
   for bundle in bundles {
     invariant every key in arrived {
-      any other in bundles { has_any_intact(other.slots) and key == name_of(other.id) }
+      any other in bundles {
+        has_any_intact(other.slots) and key == miscount_key(other.id)
+      }
     }
 
-    if bundle.has_arrived() { arrived.add(name_of(bundle.id)) }
+    if bundle.has_arrived() { arrived.add(miscount_key(bundle.id)) }
   }
 
-  bundles.retain(each => each.has_arrived() or not arrived.has(name_of(each.id)))
+  bundles.retain(each => each.has_arrived() or not arrived.has(miscount_key(each.id)))
 }
 
-// What the reports call a survey. It leaves out the count of parts, which the characters decide.
-fn name_of(id: SurveyId) -> (Text, Int, Text) { (id.sender, id.label.edition, id.label.code) }
+// What a miscount has in common with the real survey, which is all but the count of parts.
+fn miscount_key(id: SurveyId) -> (Text, Int, Text) { (id.sender, id.label.edition, id.label.code) }

@@ -32,7 +32,8 @@ pub proof fn a_part_is_used_or_in_conflict(
   part = delivery.part else return
   slot = slots_for(deliveries, delivery.id)[delivery.number - 1]
   prove slot == :received(part) or slot is :empty(:conflict)
-  bundle = bundles.first_where(each => stands_for(each, delivery.id, deliveries)) else return
+  bundle =
+    bundles.first_where(each => is_own_or_miscount(each, delivery.id, deliveries)) else return
   prove bundle.id == delivery.id
   prove bundle.slots[delivery.number - 1] == :received(part)
     or is_conflict(bundle.slots, delivery.number)
@@ -58,19 +59,6 @@ pub spec fn all_came_intact(id: SurveyId, deliveries: [Delivery]) -> Bool {
   every at in 0..id.label.part_count { came_intact(id, at + 1, deliveries) }
 }
 
-// True if no intact message has this survey's sender, edition and code but another count of parts,
-// as none does unless two different surveys have the same code.
-pub spec fn has_its_own_code(id: SurveyId, deliveries: [Delivery]) -> Bool {
-  every each in deliveries {
-    if each.part is not none
-        and each.id.sender == id.sender
-        and each.id.label.edition == id.label.edition
-        and each.id.label.code == id.label.code {
-      each.id == id
-    }
-  }
-}
-
 // No survey is forgotten. Once any message has named it, each part that hasn't come intact is
 // requested, whatever else has arrived.
 pub proof fn a_lacking_part_is_requested(
@@ -80,15 +68,15 @@ pub proof fn a_lacking_part_is_requested(
   number: Int,
 ) {
   require are_joined(bundles, deliveries), is_mentioned(id, deliveries)
-  require has_its_own_code(id, deliveries)
+  require cannot_be_miscount(id, deliveries)
   require 1 <= number <= id.label.part_count, not came_intact(id, number, deliveries)
 
   claim any bundle in bundles {
     bundle.id == id and any request in bundle.requests() { request.part == number }
   }
 
-  bundle = bundles.first_where(each => stands_for(each, id, deliveries)) else return
-  only_its_own_stands_for(bundle, id, deliveries)
+  bundle = bundles.first_where(each => is_own_or_miscount(each, id, deliveries)) else return
+  no_miscount_means_own(bundle, id, deliveries)
   a_part_came_or_is_requested(bundle, deliveries, number)
 }
 
@@ -154,9 +142,9 @@ proof fn parts_join(slots: [Slot], whole: [u8]) {
   if slots.size > 0 { parts_join(slots[..slots.size - 1], whole) }
 }
 
-proof fn only_its_own_stands_for(bundle: Bundle, id: SurveyId, deliveries: [Delivery]) {
-  require is_joined(bundle, deliveries), stands_for(bundle, id, deliveries)
-  require has_its_own_code(id, deliveries)
+proof fn no_miscount_means_own(bundle: Bundle, id: SurveyId, deliveries: [Delivery]) {
+  require is_joined(bundle, deliveries), is_own_or_miscount(bundle, id, deliveries)
+  require cannot_be_miscount(id, deliveries)
 
   claim bundle.id == id
 }

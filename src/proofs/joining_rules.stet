@@ -45,23 +45,6 @@ pub spec fn is_mentioned(id: SurveyId, deliveries: [Delivery]) -> Bool {
   any each in deliveries { each.id == id }
 }
 
-spec fn is_echo_of(bundle: Bundle, other: Bundle) -> Bool {
-  not has_any_intact(bundle.slots)
-    and has_any_intact(other.slots)
-    and name_of(other.id) == name_of(bundle.id)
-}
-
-// A survey that's known only from damaged messages may be another one with a damaged count of
-// parts.
-pub spec fn stands_for(bundle: Bundle, id: SurveyId, deliveries: [Delivery]) -> Bool {
-  if bundle.id == id { return true }
-  has_any_intact(bundle.slots)
-    and not has_any_intact(slots_for(deliveries, id))
-    and bundle.id.sender == id.sender
-    and bundle.id.label.edition == id.label.edition
-    and bundle.id.label.code == id.label.code
-}
-
 // There's one bundle for each survey that was heard of, and each has its own parts in their slots.
 pub spec fn are_joined(bundles: [Bundle], deliveries: [Delivery]) -> Bool {
   bundles.all_distinct(bundle => bundle.id)
@@ -69,6 +52,30 @@ pub spec fn are_joined(bundles: [Bundle], deliveries: [Delivery]) -> Bool {
       is_mentioned(bundle.id, deliveries) and is_joined(bundle, deliveries)
     }
     and every each in deliveries {
-      any bundle in bundles { stands_for(bundle, each.id, deliveries) }
+      any bundle in bundles { is_own_or_miscount(bundle, each.id, deliveries) }
     }
+}
+
+// The rest is about miscounts, which `drop_miscounts` explains. They're the only surveys that are
+// heard of and get no bundle.
+spec fn match_but_for_count(a: SurveyId, b: SurveyId) -> Bool {
+  a.sender == b.sender and a.label.edition == b.label.edition and a.label.code == b.label.code
+}
+
+// True if the survey that has this id and these slots is taken for `real` with its count damaged.
+spec fn is_miscount_of(id: SurveyId, slots: [Slot], real: Bundle) -> Bool {
+  not has_any_intact(slots) and has_any_intact(real.slots) and match_but_for_count(id, real.id)
+}
+
+// True if the id is the bundle's own, or a miscount of it.
+pub spec fn is_own_or_miscount(bundle: Bundle, id: SurveyId, deliveries: [Delivery]) -> Bool {
+  bundle.id == id or is_miscount_of(id, slots_for(deliveries, id), bundle)
+}
+
+// True if no intact message has this survey's sender, edition and code but another count of parts,
+// as none does unless two different surveys have the same code.
+pub spec fn cannot_be_miscount(id: SurveyId, deliveries: [Delivery]) -> Bool {
+  every each in deliveries {
+    if each.part is not none and match_but_for_count(each.id, id) { each.id == id }
+  }
 }
