@@ -3,11 +3,44 @@
 // proofs/joining_rules.stet, and what follows from them is proved in proofs/joining.stet.
 part proofs/joining_rules, proofs/joining
 
+import ./arrival { Arrival }
 import ./bundle {
   Bundle, Part, Request, Slot, SurveyId, are_all_received, characters_before_gap, characters_in,
   has_any_intact, has_conflict, is_conflict,
 }
 import ./message { Header }
+
+// Returns the surveys in the order in which these arrivals first name them.
+pub fn join(arrivals: [Arrival]) -> List<Bundle> {
+  var joiner = Joiner()
+  for arrival in arrivals { add_message(arrival, edit joiner) }
+  joiner.finish()
+}
+
+fn add_message(arrival: Arrival, edit joiner: Joiner) {
+  // A message is delivered once, for the part that its header names, and only an intact one brings
+  // any characters.
+  spec before = old joiner.deliveries
+  claim before.is_prefix_of(joiner.deliveries)
+  claim match message.parse(arrival.text) {
+    :intact(header, characters) => joiner.deliveries[before.size..] is [added]
+      and is_from(added, arrival.sender, header)
+      and added.part is some(part)
+      and part.characters == characters
+      and part.text == arrival.text
+    :damaged(header) => joiner.deliveries[before.size..] is [added]
+      and is_from(added, arrival.sender, header)
+      and added.part is none
+    :unrelated => joiner.deliveries == before
+  }
+
+  match arrival.message {
+    :intact(header, characters) =>
+      joiner.add_intact(arrival.sender, header, Part { characters, text: arrival.text })
+    :damaged(header) => joiner.add_damaged(arrival.sender, header)
+    :unrelated => {}
+  }
+}
 
 // `deliveries` is for proofs alone, and lists every message that was delivered.
 pub type Joiner {

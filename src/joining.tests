@@ -12,25 +12,25 @@ fn Joiner.add(edit self, number: message.PartNumber, characters: Str, sender: St
 }
 
 type Position = Int where 0 <= it <= 2
-type Arrival = intact(Position) | damaged(Position)
+type Step = intact(Position) | damaged(Position)
 
-test "order, repeats and damaged copies make no difference" (arrivals: List<Arrival>) {
+test "order, repeats and damaged copies make no difference" (steps: List<Step>) {
   var joiner = Joiner()
-  for arrival in arrivals {
-    match arrival {
+  for step in steps {
+    match step {
       :intact(at) => joiner.add(at + 1, parts[at])
       :damaged(at) => joiner.add_damaged("ann", header(at + 1))
     }
   }
 
   bundles = joiner.finish()
-  expect bundles.size == min(arrivals.size, 1)
+  expect bundles.size == min(steps.size, 1)
   bundle = bundles.first() else return
 
   var requests = List<Request>(), characters = ""
   for at in 0..3 {
-    if not arrivals.has(:intact(at)) {
-      gap: Gap = if arrivals.has(:damaged(at)) { :damaged } else { :missing }
+    if not steps.has(:intact(at)) {
+      gap: Gap = if steps.has(:damaged(at)) { :damaged } else { :missing }
       requests.push(Request { part: at + 1, gap })
     } else if requests.is_empty() {
       characters.add(parts[at])

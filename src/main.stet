@@ -1,7 +1,7 @@
 import cli
 import io
-import system
-import ./bundle { Bundle, SurveyId, are_all_received, has_any_intact, parts_in_conflict }
+import ./arrival { Arrival, in_order_received }
+import ./bundle { Bundle, SurveyId, are_all_received, has_any_intact }
 import ./compare { Comparison, compare }
 import ./edition { Edition }
 import ./edition_file
@@ -11,10 +11,11 @@ import ./reports
 import ./selection { Judged, Selection, counted }
 import ./sheet { Sheet }
 import ./survey { Survey }
+import ./warnings { warn, warn_left_out, warn_of_conflicts, warn_of_unplaced, warn_of_unusable }
 import ./wide { wide_table }
 
 // No part is joined unless its message was checked.
-claim never uses Joiner.add_intact except [inbox.add_message]
+claim never uses Joiner.add_intact except [joining.add_message]
 
 // Decodes water point surveys from text messages. An inbox is a CSV file with the columns sender
 // and text, and may have the column received. Each command prints CSV.
@@ -41,42 +42,20 @@ Layout is cli.Cli
 
 data BadInput { message: Text }
 
-fn warn(message: Str) { Log.line("wellsurvey: {system.unquoted_line(message)}") }
-
-fn warn_of_row(row: inbox.Row, reason: Str) { warn("{row.file}: line {row.line}: {reason}") }
-
-fn warn_left_out(id: SurveyId, reason: Str) {
-  warn("survey {id.label.code} from {id.sender}, edition {id.label.edition}, is left out: {reason}")
-}
-
-fn warn_of_unplaced(judged: [Judged]) {
-  count = judged.count(each => each.use is :unplaced)
-  if count == 0 { return }
-  subject = if count == 1 { "1 survey is" } else { "{count} surveys are" }
-  warn("{subject} unplaced, for lack of a date or a well")
-}
-
-fn read_inbox(file: cli.File) -> List<inbox.Row> {
+fn read_inbox(file: cli.File) -> List<Arrival> {
   bytes = io.read(file.path()) catch e { fail BadInput { message: e.unquoted() } }
-  rows = inbox.read(file.text(), bytes) catch e {
+  arrivals = inbox.read(file.text(), bytes) catch e {
     fail BadInput { message: "{file.text()}: {e.message}" }
   }
 
-  for row in rows {
-    if row.why_set_aside() is some(reason) { warn_of_row(row, reason) }
-  }
-
-  rows
+  warn_of_unusable(arrivals)
+  arrivals
 }
 
 fn read_inboxes(files: [cli.File]) -> List<Bundle> {
-  rows = inbox.in_order_received(files.flat_map(read_inbox))
-  bundles = inbox.join(rows)
-  in_conflict = parts_in_conflict(bundles)
-  for row in rows {
-    if row.conflict(in_conflict) is some(reason) { warn_of_row(row, reason) }
-  }
-
+  arrivals = in_order_received(files.flat_map(read_inbox))
+  bundles = joining.join(arrivals)
+  warn_of_conflicts(arrivals, bundles)
   bundles
 }
 

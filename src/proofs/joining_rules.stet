@@ -5,6 +5,12 @@ part of joining
 pub data Delivery { id: SurveyId, number: message.PartNumber, part: Part? }
   where number <= id.label.part_count
 
+spec fn is_from(delivery: Delivery, sender: Str, header: Header) -> Bool {
+  delivery.id.sender == sender
+    and delivery.id.label == header.label
+    and delivery.number == header.part
+}
+
 pub spec fn Delivery.is_for(self, id: SurveyId, number: Int) -> Bool {
   @id == id and @number == number
 }
