@@ -2,6 +2,7 @@
 import csv
 import time { Date, TimeOfDay }
 import ./arrival { Arrival }
+import ./lossy_text { LossyText }
 
 pub data Invalid { message: Text }
 
@@ -11,27 +12,39 @@ pub fn read(file: Str, bytes: [u8]) -> List<Arrival> {
 
   // Anyone can text the gateway, so one message's stray bytes mustn't stop the rest from being
   // read.
-  text = bytes.utf8_lossy()
-  {
-    arrivals = read_arrivals(file, text)
-    if bytes.utf8() is none { check_senders(bytes, arrivals) }
-    arrivals
-  } catch csv.ParseError(e) {
-    fail Invalid { message: "{e}" }
-  }
+  read_rows(file, LossyText(bytes)) catch csv.ParseError(e) { fail Invalid { message: "{e}" } }
 }
 
-// Stray bytes are all read as U+FFFD, so in a survey's sender they could make two monitors one.
-fn check_senders(bytes: [u8], arrivals: [Arrival]) {
-  // A sender may have a real U+FFFD. This reads the same rows without those, so that any that's
-  // left stands for stray bytes.
-  cells = csv.rows(bytes.replace("\u{fffd}", "?").utf8_lossy(), ',')
-  sender_column = cells[0].find("sender") else panic("the heading was read before")
-  for at, arrival in arrivals {
-    if arrival.message is not :unrelated and cells[at + 1][sender_column].contains("\u{fffd}") {
-      fail Invalid { message: "line {arrival.line}: the sender isn't valid UTF-8" }
+fn read_rows(file: Str, inbox: LossyText) -> List<Arrival> {
+  from file
+
+  var reader = csv.named_reader(inbox.text, ',')
+  reader.rename_columns(name => inbox.unescape(name))  // An escape could hide a repeated name.
+  sender_column = column(reader, "sender")
+  text_column = column(reader, "text")
+  received_column = reader.names.find("received")
+
+  var arrivals = List<Arrival>(), garbled_line: Int? = none
+  while reader.next() {
+    received = if received_column is some(at) { parse_time(reader.row[at].trim()) } else { none }
+    sender = reader.row[sender_column].trim()
+    text = reader.row[text_column].trim()
+    arrival = Arrival(file, reader.line, received, inbox.unescape(sender), inbox.unescape(text))
+
+    // Stray bytes all read alike, so in a survey's sender they could make two monitors one.
+    if arrival.message is not :unrelated and inbox.has_stray_bytes(sender) {
+      garbled_line = garbled_line else reader.line
     }
+
+    arrivals.push(arrival)
   }
+
+  // This comes last, so that a badly formed row is named first, wherever it is.
+  if garbled_line is some(line) {
+    fail Invalid { message: "line {line}: the sender isn't valid UTF-8" }
+  }
+
+  arrivals
 }
 
 fn column(reader: csv.Reader, name: Str) -> Size {
@@ -43,21 +56,4 @@ fn parse_time(text: [u8]) -> Moment? {
   // The sizes rule out a fraction of a second, which TimeOfDay would accept.
   if text.size is not 16 | 19 or text[10] is not 'T' | ' ' { return none }
   (try Date.parse(text[..10])).at(try TimeOfDay.parse(text[11..]))
-}
-
-fn read_arrivals(file: Str, inbox: Str) -> List<Arrival> {
-  from file
-
-  var reader = csv.named_reader(inbox, ','), arrivals = List<Arrival>()
-  sender_column = column(reader, "sender")
-  text_column = column(reader, "text")
-  received_column = reader.names.find("received")
-  while reader.next() {
-    received = if received_column is some(at) { parse_time(reader.row[at].trim()) } else { none }
-    sender = reader.row[sender_column].trim()
-    text = reader.row[text_column].trim()
-    arrivals.push(Arrival(file, reader.line, received, sender, text))
-  }
-
-  arrivals
 }

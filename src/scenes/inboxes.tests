@@ -54,9 +54,22 @@ test "only stray bytes in a survey's own sender stop the command" with scenarios
   })
 }
 
+test "a badly formed row or heading is named before a sender that isn't UTF-8" with scenarios {
+  with_empty_disk(() => {
+    write_inbox("row.csv", [concat(["Ren", [0xe9], ",WP1 D7BRV5 1/1 061Z40 J3G"]), "ann"])
+    expect run_command("resend row.csv")
+      == refusal("row.csv: a row has a different number of cells than the header, on line 3")
+
+    write_inbox("heading.csv", [], heading: concat(["\nsender,text,", [0xe9], ",\u{fffd}"]))
+    expect run_command("resend heading.csv")
+      == refusal("heading.csv: two columns have the same name, on line 2")
+  })
+}
+
 // Bytes that a cell may have. A real U+FFFD is valid, though it's what stray bytes are shown as.
 table Piece        | bytes: List<u8> {
   letter           | [0x61]
+  percent          | [0x25]
   line_break       | [0x0a]
   accent           | [0xc3, 0xa9]
   real_replacement | [0xef, 0xbf, 0xbd]
