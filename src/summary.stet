@@ -6,46 +6,46 @@ import ./edition { Edition, Question, list_questions, questions_in }
 import ./survey { Survey, cells_in, editions_in_use, share_editions }
 import ./tally { Tally }
 
-// One question, in all the editions that give it the same name, group and options. If they were
-// pooled across different options, a new option's rate would count people who weren't offered it.
-// Across different groups, it would add households to wells.
-pub data Topic {
-  name: Text,
-  group: Text?,
-  options: List<Text>,
-  editions: List<edition.Number>,
-  tally: Tally,
+// What makes two questions one topic. If they were pooled across different options, a new option's
+// rate would count people who weren't offered it. Across different groups, it would add households
+// to wells. `options` is empty if the question isn't a choice.
+pub data TopicKey { name: Text, group: Text?, options: List<Text> }
+
+fn TopicKey.of(question: Question) -> TopicKey {
+  options: List<Text> = if question.kind is :choice(names) { names } else { [] }
+  TopicKey { name: question.name, group: question.group, options }
 }
 
-pub spec fn is_about(question: Question, name: Text, group: Text?, options: [Text]) -> Bool {
-  question.name == name
-    and question.group == group
-    and if question.kind is :choice(names) { names == options } else { options.is_empty() }
+// One question, in all the editions that give it the same key.
+pub data Topic { key: TopicKey, editions: List<edition.Number>, tally: Tally }
+
+pub spec fn is_about(question: Question, key: TopicKey) -> Bool {
+  question.name == key.name
+    and question.group == key.group
+    and if question.kind is :choice(names) { names == key.options } else { key.options.is_empty() }
 }
 
-spec fn answers_about(name: Text, group: Text?, options: [Text], cells: [Cell]) -> [Answer] {
-  cells.filter(cell => is_about(cell.question, name, group, options)).map(cell => cell.answer)
+spec fn answers_about(key: TopicKey, cells: [Cell]) -> [Answer] {
+  cells.filter(cell => is_about(cell.question, key)).map(cell => cell.answer)
 }
 
 // Each of the topic's own answers is counted once, as what it is, and no other is.
 pub spec fn Topic.counts(self, cells: [Cell]) -> Bool {
-  @tally.chosen.size == @options.size
-    and @tally.counts(answers_about(@name, @group, @options, cells))
+  @tally.chosen.size == @key.options.size and @tally.counts(answers_about(@key, cells))
 }
 
 // A question, and the number of an edition that has it.
 spec data Asked { number: edition.Number, question: Question }
 
 spec fn Topic.lists(self, asked: Asked) -> Bool {
-  is_about(asked.question, @name, @group, @options) and @editions.has(asked.number)
+  is_about(asked.question, @key) and @editions.has(asked.number)
 }
 
 spec fn Topic.is_asked_in(self, surveys: [Survey]) -> Bool {
   not @editions.is_empty() and every number in @editions {
     any survey in surveys {
-      survey.edition.number == number and any question in questions_in(survey.edition.sections) {
-        is_about(question, @name, @group, @options)
-      }
+      survey.edition.number == number
+        and any question in questions_in(survey.edition.sections) { is_about(question, @key) }
     }
   }
 }
@@ -53,7 +53,7 @@ spec fn Topic.is_asked_in(self, surveys: [Survey]) -> Bool {
 // Each question of each survey has one topic, which lists its edition. A topic lists no other
 // editions, and counts just its own answers.
 pub spec fn sum_up(topics: [Topic], surveys: [Survey]) -> Bool {
-  topics.all_distinct(topic => (topic.name, topic.group, topic.options))
+  topics.all_distinct(topic => topic.key)
     and every survey in surveys {
       every question in questions_in(survey.edition.sections) {
         any topic in topics {
@@ -77,20 +77,13 @@ type Summary {
     @topics.get(asked.question.name) is some(named) and any topic in named { topic.lists(asked) }
   }
 
-fn add_question(edit topics: List<Topic>, question: Question, number: edition.Number) {
-  options: List<Text> = if question.kind is :choice(names) { names } else { [] }
-  if edit topics.first_where(topic => topic.group == question.group and topic.options == options)
-      is some(topic) {
+// Lists the edition under the topic that has this key, which is new if there's none yet.
+fn list_edition(edit topics: List<Topic>, take key: TopicKey, number: edition.Number) {
+  if edit topics.first_where(topic => topic.key == key) is some(topic) {
     topic.editions.push(number)
   } else {
-    tally = Tally(options.size)
-    topics.push(Topic {
-      name: question.name,
-      group: question.group,
-      options,
-      editions: [number],
-      tally,
-    })
+    tally = Tally(key.options.size)
+    topics.push(Topic { key, editions: [number], tally })
   }
 }
 
@@ -99,7 +92,7 @@ fn Summary.add_question(edit self, question: Question, number: edition.Number) {
 
   claim @asked == old @asked + [Asked { number, question }] and @counted.is_empty()
 
-  add_question(edit @topics.get_or_insert(question.name, []), question, number)
+  list_edition(edit @topics.get_or_insert(question.name, []), TopicKey.of(question), number)
   @asked = proof_only(@asked + [Asked { number, question }])
 }
 
@@ -116,8 +109,8 @@ fn Summary.count(edit self, cell: Cell, number: edition.Number) {
   edit named = @topics.get(cell.question.name) else panic("each question has a topic")
   edit topic =
     named.first_where(each => each.editions.has(number)) else panic("each of its editions has one")
-  prove is_about(cell.question, topic.name, topic.group, topic.options)
-  spec answers = answers_about(topic.name, topic.group, topic.options, @counted)
+  prove is_about(cell.question, topic.key)
+  spec answers = answers_about(topic.key, @counted)
   prove topic.tally.counts(answers)
   topic.tally.add(cell.answer)
   prove topic.tally.counts(answers + [cell.answer])
@@ -170,7 +163,7 @@ fn Summary.count_survey(edit self, survey: Survey) {
 }
 
 fn Summary.list(self) -> List<Topic> {
-  claim result.all_distinct(topic => (topic.name, topic.group, topic.options))
+  claim result.all_distinct(topic => topic.key)
   claim every topic in result { topic.lists_only(@asked) and topic.counts(@counted) }
   claim every asked in @asked {
     any topic in result { topic.lists(asked) }
@@ -179,7 +172,7 @@ fn Summary.list(self) -> List<Topic> {
   var all = List<Topic>()
   for _, named in @topics {
     invariant every topic in all {
-      not _rest.has(topic.name) and topic.lists_only(@asked) and topic.counts(@counted)
+      not _rest.has(topic.key.name) and topic.lists_only(@asked) and topic.counts(@counted)
     }
 
     invariant every asked in @asked {
@@ -212,7 +205,7 @@ pub fn summarize(surveys: [Survey]) -> List<Topic> {
   claim every topic in result {
     every survey in surveys {
       if topic.editions.has(survey.edition.number) {
-        asks_in(survey.edition, topic.name, topic.group)
+        asks_in(survey.edition, topic.key.name, topic.key.group)
       }
     }
   }

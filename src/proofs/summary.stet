@@ -3,15 +3,13 @@ part of summary
 
 spec fn Topic.lists_only(self, all: [Asked]) -> Bool {
   not @editions.is_empty() and every number in @editions {
-    any asked in all {
-      asked.number == number and is_about(asked.question, @name, @group, @options)
-    }
+    any asked in all { asked.number == number and is_about(asked.question, @key) }
   }
 }
 
 spec fn are_topics_named(name: Text, named: [Topic], all: [Asked], cells: [Cell]) -> Bool {
-  named.all_distinct(topic => (topic.group, topic.options)) and every topic in named {
-    topic.name == name and topic.lists_only(all) and topic.counts(cells)
+  named.all_distinct(topic => topic.key) and every topic in named {
+    topic.key.name == name and topic.lists_only(all) and topic.counts(cells)
   }
 }
 
@@ -27,14 +25,9 @@ spec fn has_questions_of(edition: Edition, all: [Asked]) -> Bool {
 }
 
 proof fn one_more_cell(cells: [Cell], cell: Cell) {
-  claim every name: Text {
-    every group: Text? {
-      every options: List<Text> {
-        answers_about(name, group, options, cells + [cell])
-          == answers_about(name, group, options, cells)
-            + if is_about(cell.question, name, group, options) { [cell.answer] } else { [] }
-      }
-    }
+  claim every key: TopicKey {
+    answers_about(key, cells + [cell])
+      == answers_about(key, cells) + if is_about(cell.question, key) { [cell.answer] } else { [] }
   }
 }
 
