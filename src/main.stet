@@ -7,12 +7,16 @@ import ./edition { Edition }
 import ./edition_file
 import ./inbox
 import ./joining { Joiner }
-import ./reports
+import ./reports/comparisons { comparisons }
+import ./reports/long_table { long_table }
+import ./reports/rates { rates }
+import ./reports/requests { requests }
+import ./reports/visits { visits }
+import ./reports/wide_table { wide_table }
 import ./selection { Judged, Selection, counted }
 import ./sheet { Sheet }
 import ./survey { Survey }
 import ./warnings { warn, warn_left_out, warn_of_conflicts, warn_of_unplaced, warn_of_unusable }
-import ./wide { wide_table }
 
 // No part is joined unless its message was checked.
 claim never uses Joiner.add_intact except [joining.add_message]
@@ -155,7 +159,7 @@ fn compare_each(bundles: [Bundle], editions: [Edition]) -> Compared {
     any compare(bundle, _) returned found { bundle.id == id and found == comparison }
   }
 
-  var comparisons = List<(SurveyId, Comparison)>(), needs_attention = false
+  var verdicts = List<(SurveyId, Comparison)>(), needs_attention = false
   for bundle in bundles {
     if not bundle.is_complete() { continue }
     comparison = compare(bundle, editions) catch e {
@@ -165,19 +169,16 @@ fn compare_each(bundles: [Bundle], editions: [Edition]) -> Compared {
     }
 
     if not comparison.is_clean() { needs_attention = true }
-    comparisons.push((bundle.id, comparison))
+    verdicts.push((bundle.id, comparison))
   }
 
-  Compared { comparisons, needs_attention }
+  Compared { comparisons: verdicts, needs_attention }
 }
 
 fn compare_all(inboxes: [cli.File], options: Options) -> Outcome {
   editions = read_editions(options.editions)
   compared = compare_each(read_inboxes(inboxes), editions)
-  Outcome {
-    output: reports.comparisons(compared.comparisons),
-    needs_attention: compared.needs_attention,
-  }
+  Outcome { output: comparisons(compared.comparisons), needs_attention: compared.needs_attention }
 }
 
 fn run(command: Command) -> Outcome {
@@ -185,16 +186,13 @@ fn run(command: Command) -> Outcome {
     :table(inboxes, options, selection, layout) if layout.wide =>
       report_on(inboxes, options, selection, judged => wide_table(counted(judged)))
     :table(inboxes, options, selection, _) =>
-      report_on(inboxes, options, selection, judged => reports.answer_table(counted(judged)))
+      report_on(inboxes, options, selection, judged => long_table(counted(judged)))
     :rates(inboxes, options, selection) =>
-      report_on(inboxes, options, selection, judged => reports.rates(counted(judged)))
+      report_on(inboxes, options, selection, judged => rates(counted(judged)))
     :visits(inboxes, options, selection) =>
-      report_on(inboxes, options, selection, judged => reports.visits(judged))
+      report_on(inboxes, options, selection, judged => visits(judged))
     :compare(inboxes, options) => compare_all(inboxes, options)
-    :resend(inboxes) => Outcome {
-      output: reports.requests(read_inboxes(inboxes)),
-      needs_attention: false,
-    }
+    :resend(inboxes) => Outcome { output: requests(read_inboxes(inboxes)), needs_attention: false }
   }
 }
 

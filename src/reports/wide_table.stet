@@ -1,10 +1,10 @@
-// The table with a row for each survey, and a column for each question outside any group.
-part proofs/wide
+// `table --wide`, with a row for each survey, and a column for each question outside any group.
+part proofs/wide_table
 
-import ./answers { Answer }
-import ./edition { Edition, Question, Value, in_words, sections_have_distinct_names }
-import ./sheet { Row, Sheet, row_about }
-import ./survey { Survey, editions_in_use, share_editions }
+import ../answers { Answer }
+import ../edition { Edition, Question, Value, in_words, sections_have_distinct_names }
+import ../sheet { Row, Sheet, row_about }
+import ../survey { Survey, editions_in_use, share_editions }
 
 spec fn names_asked(editions: [Edition]) -> [Text] {
   editions.flat_map(edition => edition.sections.map(section => section.question.name))

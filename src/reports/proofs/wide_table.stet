@@ -1,5 +1,5 @@
 // Proves what trimming leaves of an answer, with and without the double quotes around it.
-part of wide
+part of wide_table
 
 // True if `start..end` is what's left of the bytes without the set's characters at their ends.
 spec fn is_core(bytes: [u8], set: AsciiSet, start: Int, end: Int) -> Bool {
