@@ -1,11 +1,9 @@
 import cli
 import io
-import ./arrival { Arrival, in_order_received }
 import ./bundle { Bundle, SurveyId, are_all_received, has_any_intact }
 import ./compare { Comparison, compare }
 import ./edition { Edition }
-import ./edition_file
-import ./inbox
+import ./input { read_editions, read_inboxes }
 import ./joining { Joiner }
 import ./reports/comparisons { comparisons }
 import ./reports/long_table { long_table }
@@ -16,7 +14,7 @@ import ./reports/wide_table { wide_table }
 import ./selection { Judged, Selection, counted }
 import ./sheet { Sheet }
 import ./survey { Survey }
-import ./warnings { warn, warn_left_out, warn_of_conflicts, warn_of_unplaced, warn_of_unusable }
+import ./warnings { warn, warn_left_out, warn_of_unplaced }
 
 // No part is joined unless its message was checked.
 claim never uses Joiner.add_intact except [joining.add_message]
@@ -43,46 +41,6 @@ data Layout {
 Command is cli.Cli
 Options is cli.Cli { editions as "-e --editions FOLDER" }
 Layout is cli.Cli
-
-data BadInput { message: Text }
-
-fn read_inbox(file: cli.File) -> List<Arrival> {
-  bytes = io.read(file.path()) catch e { fail BadInput { message: e.unquoted() } }
-  arrivals = inbox.read(file.text(), bytes) catch e {
-    fail BadInput { message: "{file.text()}: {e.message}" }
-  }
-
-  warn_of_unusable(arrivals)
-  arrivals
-}
-
-fn read_inboxes(files: [cli.File]) -> List<Bundle> {
-  arrivals = in_order_received(files.flat_map(read_inbox))
-  bundles = joining.join(arrivals)
-  warn_of_conflicts(arrivals, bundles)
-  bundles
-}
-
-fn read_editions(folder: cli.File) -> List<Edition> {
-  claim if succeeds { result.all_distinct(edition => edition.number) }
-
-  var editions = List<Edition>()
-  names = io.list_names(folder.path()) catch e { fail BadInput { message: e.unquoted() } }
-  for name in names.filter(name => name.ends_with(".json") and not name.starts_with(".")) {
-    text = io.read_text("{folder.path()}/{name}") catch e {
-      fail BadInput { message: e.unquoted() }
-    }
-
-    edition = edition_file.parse(text) catch e { fail BadInput { message: "{name}: {e.message}" } }
-    if editions.any(other => other.number == edition.number) {
-      fail BadInput { message: "{name}: another file is edition {edition.number} too" }
-    }
-
-    editions.push(edition)
-  }
-
-  editions
-}
 
 // `needs_attention` means that a survey couldn't be decoded, or didn't pass the comparison.
 data Outcome { output: Sheet, needs_attention: Bool }
