@@ -3,7 +3,7 @@ import ./answers { Cell }
 import ./bundle { Bundle, are_all_received }
 import ./edition { Edition, in_words }
 import ./message { Header, is_label_of, part_of, spell_message }
-import ./old_unpacker { OldUnpacker, Reading, Reply }
+import ./old_unpacker { OldUnpacker, Reply, Unpacked }
 import ./pack { pack, spell }
 import ./survey { Survey, cells_in }
 import ./unpack
@@ -64,7 +64,7 @@ fn first_difference(ours: [Reply], theirs: [Reply]) -> Text {
   "new has {describe(ours.get(at))}, and old has {describe(theirs.get(at))}"
 }
 
-fn agreement(ours: Reading, theirs: Reading) -> Agreement {
+fn agreement(ours: Unpacked, theirs: Unpacked) -> Agreement {
   claim (result is :same) == (ours is :replies(_) and ours == theirs)
 
   match (ours, theirs) {
@@ -120,6 +120,6 @@ pub fn compare(bundle: Bundle, editions: [Edition]) -> Comparison {
     return Comparison { agreement: agreement(:rejected("{misfit}"), theirs), repacks: none }
   }
 
-  ours = Reading.replies(replies_of(decoded.cells()))
+  ours = Unpacked.replies(replies_of(decoded.cells()))
   Comparison { agreement: agreement(ours, theirs), repacks: repacks(decoded, messages) }
 }

@@ -74,10 +74,10 @@ test "a survey that only one of them rejects is a difference" {
 
 test "a survey doesn't pass if its messages aren't the ones that it repacks to" {
   var bundle = bundle_of(samples.first(), "0100010000")
-  reading = OldUnpacker.unpack(samples.first_json, bundle.messages())
+  unpacked = OldUnpacker.unpack(samples.first_json, bundle.messages())
   bundle.slots[0] =
     :received(Part { characters: bundle.characters(), text: "WP01 BS9AF9 1/1 0100010000 RZ2" })
-  OldUnpacker.unpack.answer_next(reading)
+  OldUnpacker.unpack.answer_next(unpacked)
   expect compare(bundle, [samples.first()]) == Comparison { agreement: :same, repacks: false }
 }
 

@@ -99,7 +99,7 @@ spec fn can_compare(bundle: Bundle, editions: [Edition]) -> Bool {
   are_all_received(bundle.slots) and any each in editions { each.number == bundle.id.label.edition }
 }
 
-fn compare_each(bundles: [Bundle], editions: [Edition]) -> Compared {
+fn compare_complete_surveys(bundles: [Bundle], editions: [Edition]) -> Compared {
   // Each complete survey whose edition is known has its verdict, whatever became of the others.
   claim result.comparisons.map(each => each.0)
     == bundles.filter(bundle => can_compare(bundle, editions)).map(bundle => bundle.id)
@@ -133,9 +133,10 @@ fn compare_each(bundles: [Bundle], editions: [Edition]) -> Compared {
   Compared { comparisons: verdicts, needs_attention }
 }
 
-fn compare_all(inboxes: [cli.File], options: Options) -> Outcome {
+// Runs `compare`, from its files to its report.
+fn run_compare(inboxes: [cli.File], options: Options) -> Outcome {
   editions = read_editions(options.editions)
-  compared = compare_each(read_inboxes(inboxes), editions)
+  compared = compare_complete_surveys(read_inboxes(inboxes), editions)
   Outcome { output: comparisons(compared.comparisons), needs_attention: compared.needs_attention }
 }
 
@@ -149,7 +150,7 @@ fn run(command: Command) -> Outcome {
       report_on(inboxes, options, selection, judged => rates(counted(judged)))
     :visits(inboxes, options, selection) =>
       report_on(inboxes, options, selection, judged => visits(judged))
-    :compare(inboxes, options) => compare_all(inboxes, options)
+    :compare(inboxes, options) => run_compare(inboxes, options)
     :resend(inboxes) => Outcome { output: requests(read_inboxes(inboxes)), needs_attention: false }
   }
 }

@@ -4,7 +4,7 @@ import functools
 import json
 
 import wellpack
-from stet import Reading, Reply
+from stet import Reply, Unpacked
 
 
 @functools.cache
@@ -27,5 +27,5 @@ def unpack(edition_json, messages):
     try:
         answers = wellpack.unpack(edition, wellpack.join(edition, messages))
     except wellpack.SurveyError as error:
-        return Reading.rejected(str(error))
-    return Reading.replies(list(replies(answers)))
+        return Unpacked.rejected(str(error))
+    return Unpacked.replies(list(replies(answers)))

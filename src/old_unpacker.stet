@@ -4,10 +4,11 @@
 // table shows it, and is none for a refusal.
 pub data Reply { question: Text, entry: Int?, value: Text? }
 
-pub type Reading = replies(List<Reply>) | rejected(reason: Text)
+// What an unpacker makes of a whole survey.
+pub type Unpacked = replies(List<Reply>) | rejected(reason: Text)
 
 pub port OldUnpacker {
   // Takes all of one survey's messages. Python gets the edition's own JSON, so that a mistake in
   // how that file is read here shows up as a difference too.
-  unpack(edition_json: Str, messages: [Text]) readonly -> Reading
+  unpack(edition_json: Str, messages: [Text]) readonly -> Unpacked
 }
