@@ -62,6 +62,8 @@ pub proof fn only_the_times_decide(arrivals: List<Arrival>, relisted: List<Arriv
   claim in_order_received(arrivals).map(contents_of) == in_order_received(relisted).map(contents_of)
 
   (a, b) = (in_order_received(arrivals), in_order_received(relisted))
+
+  // The times still all differ once they're sorted, so only one order of them is sorted.
   permutation_distinct(a, arrivals, arrival => arrival.received)
   permutation_sorted(
     b.map(contents_of),
